@@ -1,0 +1,15 @@
+# Notes
+
+## Open questions about the spec
+- **Who is the interpreter?** We take it to be a member of the group, who shares at least one language with each of the others. An outsider doesn't count, and nor does a chain of two interpreters. So a pair can only talk directly.
+- **How small is a small group?** We accept 2 to 100 people, and refuse any other size.
+- **May a combination appear twice in a district?** We add its rows up, since a table that's split by age or by mother tongue repeats combinations. So a row of totals has to be left out of the file, or its people are counted again.
+- **Whom does a set of languages reach?** We take it to be everyone who speaks at least one of them.
+
+## Rules that must always hold
+1. Every chance is exact: it's the number of groups that can talk, out of all the groups that could be chosen, however large the census is.
+2. A group is counted once, even if it shares two languages or has two members who could interpret.
+3. Nobody is paired with themselves.
+4. Combined districts are calculated from their pooled people, so groups across district lines are included, and nobody is lost or counted twice.
+5. No language set of the same size reaches more people than the one chosen.
+6. A census that can't be understood is refused, and never gives an answer from part of its rows.
