@@ -1,0 +1,58 @@
+// The people of a district, or of several, counted by the languages that they speak.
+
+// A language's position in the census's list of languages.
+pub type Language = Int
+
+pub type Headcount = Int where it >= 0
+
+// The people who speak exactly these languages, and no others. A population is a list of cohorts.
+pub data Cohort { languages: List<Language>, people: Headcount }
+
+pub fn headcount(population: [Cohort]) -> Headcount { population.sum(cohort => cohort.people) }
+
+// Returns the part of the population that speaks the language.
+pub fn speakers_of(population: [Cohort], language: Language) -> List<Cohort> {
+  population.filter(cohort => cohort.languages.has(language))
+}
+
+// Returns each language that some cohort lists, in ascending order.
+pub fn languages_of(population: [Cohort]) -> List<Language> {
+  claim every cohort in population {
+    every language in cohort.languages { result.has(language) }
+  }
+
+  var found = Set<Language>()
+  for cohort in population { found.extend(cohort.languages) }
+  found.keys().sorted()
+}
+
+// The number of people who speak exactly this combination of languages.
+pub spec fn people_with(population: [Cohort], languages: [Language]) -> Int {
+  population.sum(cohort => if cohort.languages == languages { cohort.people } else { 0 })
+}
+
+// Returns the same people, with one cohort for each combination of languages.
+pub fn merged(population: [Cohort]) -> List<Cohort> {
+  claim every languages: List<Language> {
+    people_with(result, languages) == people_with(population, languages)
+  }
+
+  var people_by_languages = Map<List<Language>, Headcount>()
+  for cohort in population {
+    people_by_languages.get_or_insert(cohort.languages, 0) += cohort.people
+  }
+
+  people_by_languages.entry_list()
+    .map(entry => Cohort { languages: entry.key, people: entry.value })
+}
+
+// Returns the people of all these populations as one.
+pub fn pooled(populations: [List<Cohort>]) -> List<Cohort> {
+  claim every languages: List<Language> {
+    people_with(result, languages) == populations.sum(part => people_with(part, languages))
+  }
+
+  var everyone = List<Cohort>()
+  for part in populations { everyone.extend(part) }
+  merged(everyone)
+}
