@@ -1,0 +1,135 @@
+// Reads a census from CSV, with a row for each district and combination of languages.
+import csv
+import unicode
+import ./population { Cohort, Headcount, Language }
+
+pub data District { name: Text, population: List<Cohort> }
+
+// Languages are in the order of their names, so that no answer depends on the order of the rows.
+// Districts are in the order of the file. The people of all of them add up to an Int.
+pub type Census { pub readonly languages: List<Text>, pub readonly districts: List<District> }
+
+pub type Problem =
+  | not_csv(csv.ErrorKind)
+  | missing_column(Text)
+  | no_rows
+  | blank_district
+  | blank_language
+  | repeated_language(Text)
+  | bad_count(Text)
+  | too_many_people
+
+pub data InvalidCensus { line: Int, problem: Problem }
+
+InvalidCensus is Shown {
+  fn text(self) -> Text {
+    reason = match @problem {
+      :not_csv(kind) => "{kind.message()}"
+      :missing_column(name) => "the header has no column called \"{name}\""
+      :no_rows => "there are no rows after the header"
+      :blank_district => "the district is blank"
+      :blank_language => "a language's name is blank"
+      :repeated_language(name) => "\"{name}\" is listed twice"
+      :bad_count(cell) => "\"{cell}\" isn't a number of people, written in digits alone"
+      :too_many_people => "the census has more than {Int.max_value().with_commas()} people"
+    }
+
+    "line {@line}: {reason}"
+  }
+}
+
+// One row of the file, with its names as they were written.
+data Row { district: Text, languages: List<Text>, people: Headcount }
+
+const columns: List<Text> = ["district", "languages", "people"]
+const language_separators = ascii_set("+;")
+
+pub fn parse(text: Str) -> Census {
+  rows = parse_rows(text) catch csv.ParseError { line, kind } {
+    fail InvalidCensus { line, problem: :not_csv(kind) }
+  }
+
+  languages = language_names(rows)
+  var ids = Map<Text, Language>()
+  for id, name in languages { ids[unicode.name_key(name)] = id }
+
+  var districts = List<District>()
+  for _, district_rows in rows.group_by(row => unicode.name_key(row.district)) {
+    cohorts = district_rows.map(row => row.cohort(ids))
+    districts.push(District {
+      name: district_rows[0].district,
+      population: population.merged(cohorts),
+    })
+  }
+
+  Census { languages, districts }
+}
+
+fn parse_rows(text: Str) -> List<Row> {
+  var reader = csv.named_reader(text, ',')
+  reader.rename_columns(name => unicode.name_key(name))
+  if columns.first_where(name => not reader.names.has(name)) is some(name) {
+    fail InvalidCensus { line: reader.line, problem: :missing_column(name) }
+  }
+
+  var rows = List<Row>(), total = 0
+  while reader.next() {
+    row = parse_row(reader) catch problem { fail InvalidCensus { line: reader.line, problem } }
+    total = total.checked_add(row.people)
+      else fail InvalidCensus { line: reader.line, problem: :too_many_people }
+    rows.push(row)
+  }
+
+  if rows.is_empty() { fail InvalidCensus { line: reader.line, problem: :no_rows } }
+  rows
+}
+
+fn parse_row(reader: csv.Reader) -> Row {
+  district = cell(reader, "district")
+  if district.is_empty() { fail Problem.blank_district }
+  Row {
+    district,
+    languages: parse_languages(cell(reader, "languages")),
+    people: parse_people(cell(reader, "people")),
+  }
+}
+
+fn cell(reader: csv.Reader, column: Str) -> Text {
+  unicode.trim(reader.get(column) else panic("the header was checked"))
+}
+
+// An empty cell is for people who speak no language, such as infants.
+fn parse_languages(text: Str) -> List<Text> {
+  if text.is_empty() { return [] }
+
+  var names = List<Text>(), seen = Set<Text>()
+  for part in text.split_in(language_separators) {
+    name = unicode.trim(part)
+    if name.is_empty() { fail Problem.blank_language }
+    if not seen.add(unicode.name_key(name)) { fail Problem.repeated_language(name) }
+    names.push(name)
+  }
+
+  names
+}
+
+fn parse_people(text: Str) -> Headcount {
+  if text.is_empty() or not text.bytes.all(byte => byte.is_digit()) { fail Problem.bad_count(text) }
+  text.to_int() else fail Problem.too_many_people
+}
+
+// Returns the first spelling of each language, in order of name.
+fn language_names(rows: [Row]) -> List<Text> {
+  var spellings = Map<Text, Text>()
+  for row in rows {
+    for name in row.languages { _ = spellings.get_or_insert(unicode.name_key(name), name) }
+  }
+
+  spellings.entry_list().sorted_by(entry => entry.key[..]).map(entry => entry.value)
+}
+
+// The languages are sorted, so that a combination is the same however it was written.
+fn Row.cohort(self, ids: Map<Text, Language>) -> Cohort {
+  languages = @languages.map(name => ids[unicode.name_key(name)])
+  Cohort { languages: languages.sorted(), people: @people }
+}

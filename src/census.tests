@@ -1,0 +1,70 @@
+const header = "district,languages,people\n"
+
+// Returns the message for a census that's refused.
+fn refusal(text: Str) -> Text {
+  _ = parse(text) catch e { return "{e}" }
+  "accepted"
+}
+
+test "rows are grouped by district, and languages are sorted" {
+  census = parse(header + "North,German,5\nSouth,,2\nNorth,German+French,0\n")
+  expect census.languages == ["French", "German"]
+  expect census.districts == [
+    District {
+      name: "North",
+      population: [Cohort { languages: [1], people: 5 }, Cohort { languages: [0, 1], people: 0 }],
+    },
+    District { name: "South", population: [Cohort { languages: [], people: 2 }] },
+  ]
+}
+
+test "a combination is the same in any order, case or spacing, and its rows add up" {
+  census = parse(header + "Genève,Français+German,5\n GENE\u{300}VE , german ; FRANÇAIS , 7 \n")
+  expect census.languages == ["Français", "German"]
+  expect census.districts
+    == [District { name: "Genève", population: [Cohort { languages: [0, 1], people: 12 }] }]
+}
+
+test "a spreadsheet's export is read by its headings" {
+  census = parse("\u{feff}People,Age, Languages ,District\r\n3,0-14,\"Chinese, Min\",North\r\n\r\n")
+  expect census.languages == ["Chinese, Min"]
+  expect census.districts[0].population == [Cohort { languages: [0], people: 3 }]
+}
+
+test "a count has to be plain digits" {
+  count = each("", "-1", "+1", "1.5", "1e3", "1 000", "x")
+  expect parse(header + "North,French,1\nNorth,German,{count}\n") fails InvalidCensus {
+    line: 3,
+    problem: :bad_count(_),
+  }
+}
+
+test "all the people have to fit in an Int" {
+  full = header + "North,French,{Int.max_value()}\n"
+  expect refusal(full) == "accepted"
+  expect parse(full + "South,German,1\n") fails InvalidCensus { line: 3, problem: :too_many_people }
+  expect parse(header + "North,French,9223372036854775808\n") fails InvalidCensus {
+    line: 2,
+    problem: :too_many_people,
+  }
+}
+
+test "each mistake is reported with its line" {
+  expect refusal("") == "line 1: the header has no column called \"district\""
+  expect refusal("district,languages\n") == "line 1: the header has no column called \"people\""
+  expect refusal(header) == "line 1: there are no rows after the header"
+  expect refusal(header + " ,French,1\n") == "line 2: the district is blank"
+  expect refusal(header + "North,French+,1\n") == "line 2: a language's name is blank"
+  expect refusal(header + "North,French+french,1\n") == "line 2: \"french\" is listed twice"
+  expect parse(header + "North,French,1,000\n") fails InvalidCensus {
+    line: 2,
+    problem: :not_csv(:wrong_cell_count),
+  }
+}
+
+test "a damaged census is read or refused, and never panics" (position: u8, new_byte: u8?) {
+  var bytes = concat([header, "North,French+German,12\n\"South, Upper\",,3\n"])
+  at = Int(position) % bytes.size
+  if new_byte is some(byte) { bytes[at] = byte } else { bytes.truncate(at) }
+  _ = refusal(bytes.utf8_lossy())
+}
