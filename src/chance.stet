@@ -1,0 +1,27 @@
+// An exact chance, and the ways to write one.
+import big { Integer }
+
+pub data Chance { cases: Integer, out_of: Integer }
+  where out_of.sign() > 0, cases.sign() >= 0, cases.compare(out_of) <= 0
+
+type Percent = Decimal(4)
+
+// The number of Percent's units in 100%.
+const certain = 1_000_000
+
+// Rounds to four places, but never to 0% for what's possible, or to 100% for what's uncertain.
+pub fn Chance.percent(self) -> Text {
+  rounded = @cases.mul_int(certain).div_rounded(@out_of, :half_up) else panic("out_of is positive")
+  units = rounded.to_int() else panic("a chance is at most 100%")
+  if units == 0 and not @cases.is_zero() { return "<{Percent.units(1)}%" }
+  if units == certain and @cases != @out_of { return ">{Percent.units(certain - 1)}%" }
+  "{Percent.units(units)}%"
+}
+
+// Returns the fraction in its lowest terms.
+pub fn Chance.fraction(self) -> Text {
+  divisor = @cases.magnitude.gcd(@out_of.magnitude).to_integer()
+  numerator = @cases.div_rem_floor(divisor) else panic("out_of is positive")
+  denominator = @out_of.div_rem_floor(divisor) else panic("out_of is positive")
+  "{numerator.quotient}/{denominator.quotient}"
+}
