@@ -10,6 +10,7 @@ pub data District { name: Text, population: List<Cohort> }
 pub type Census { pub readonly languages: List<Text>, pub readonly districts: List<District> }
 
 pub type Problem =
+  | not_utf8
   | not_csv(csv.ErrorKind)
   | missing_column(Text)
   | no_rows
@@ -24,6 +25,7 @@ pub data InvalidCensus { line: Int, problem: Problem }
 InvalidCensus is Shown {
   fn text(self) -> Text {
     reason = match @problem {
+      :not_utf8 => "the text isn't UTF-8"
       :not_csv(kind) => "{kind.message()}"
       :missing_column(name) => "the header has no column called \"{name}\""
       :no_rows => "there are no rows after the header"
@@ -44,7 +46,9 @@ data Row { district: Text, languages: List<Text>, people: Headcount }
 const columns: List<Text> = ["district", "languages", "people"]
 const language_separators = ascii_set("+;")
 
-pub fn parse(text: Str) -> Census {
+pub fn parse(bytes: [u8]) -> Census {
+  text = bytes.utf8()
+    else fail InvalidCensus { line: first_line_not_utf8(bytes), problem: :not_utf8 }
   rows = parse_rows(text) catch csv.ParseError { line, kind } {
     fail InvalidCensus { line, problem: :not_csv(kind) }
   }
@@ -63,6 +67,12 @@ pub fn parse(text: Str) -> Census {
   }
 
   Census { languages, districts }
+}
+
+fn first_line_not_utf8(bytes: [u8]) -> Int {
+  at = bytes.split('\n').list().find_where(line => line.utf8() is none)
+    else panic("lines of UTF-8 join up to UTF-8")
+  at + 1
 }
 
 fn parse_rows(text: Str) -> List<Row> {
@@ -132,4 +142,33 @@ fn language_names(rows: [Row]) -> List<Text> {
 fn Row.cohort(self, ids: Map<Text, Language>) -> Cohort {
   languages = @languages.map(name => ids[unicode.name_key(name)])
   Cohort { languages: languages.sorted(), people: @people }
+}
+
+pub data UnknownDistrict { name: Text }
+
+UnknownDistrict is Shown {
+  fn text(self) -> Text { "there's no district called \"{@name}\"" }
+}
+
+// Returns the districts with these names, or all of them if there are no names. One that's named
+// twice is returned once, or pooling would pair its people with themselves.
+pub fn Census.select(self, names: [Text]) -> List<District> {
+  if names.is_empty() { return @districts }
+
+  known = Set.of(@districts.map(district => unicode.name_key(district.name)))
+  if names.first_where(name => not known.has(unicode.name_key(name))) is some(name) {
+    fail UnknownDistrict { name }
+  }
+
+  wanted = Set.of(names.map(name => unicode.name_key(name)))
+  @districts.filter(district => wanted.has(unicode.name_key(district.name)))
+}
+
+// Returns the districts as one, which keeps its name if there's only one.
+pub fn combined(districts: [District]) -> District {
+  if districts is [district] { return district }
+  District {
+    name: "{districts.size} districts combined",
+    population: population.pooled(districts.map(district => district.population)),
+  }
 }

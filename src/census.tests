@@ -1,7 +1,7 @@
 const header = "district,languages,people\n"
 
 // Returns the message for a census that's refused.
-fn refusal(text: Str) -> Text {
+fn refusal(text: [u8]) -> Text {
   _ = parse(text) catch e { return "{e}" }
   "accepted"
 }
@@ -52,6 +52,7 @@ test "all the people have to fit in an Int" {
 test "each mistake is reported with its line" {
   expect refusal("") == "line 1: the header has no column called \"district\""
   expect refusal("district,languages\n") == "line 1: the header has no column called \"people\""
+  expect refusal(concat([header, "Gen", [0xe8], "ve,,1\n"])) == "line 2: the text isn't UTF-8"
   expect refusal(header) == "line 1: there are no rows after the header"
   expect refusal(header + " ,French,1\n") == "line 2: the district is blank"
   expect refusal(header + "North,French+,1\n") == "line 2: a language's name is blank"
@@ -66,5 +67,13 @@ test "a damaged census is read or refused, and never panics" (position: u8, new_
   var bytes = concat([header, "North,French+German,12\n\"South, Upper\",,3\n"])
   at = Int(position) % bytes.size
   if new_byte is some(byte) { bytes[at] = byte } else { bytes.truncate(at) }
-  _ = refusal(bytes.utf8_lossy())
+  _ = refusal(bytes)
+}
+
+test "districts are selected by name, and each only once" {
+  census = parse(header + "North,French,1\nSouth,French,2\nEast,French,4\n")
+  expect census.select([]) == census.districts
+  expect combined(census.select(["east", "North", "NORTH "]))
+    == District { name: "2 districts combined", population: [Cohort { languages: [0], people: 5 }] }
+  expect census.select(["North", "West"]) fails UnknownDistrict { name: "West" }
 }

@@ -1,0 +1,60 @@
+// These tests run the real main on a simulated machine.
+import server/scenarios { CommandResult, run_command }
+
+// Within each district every pair can talk, and across the line only North's bilingual can.
+const two_districts = """
+  district,languages,people
+  North,French,2
+  North,French+German,1
+  South,German,2
+  """
+
+fn with_census(scene: fn()) {
+  scenarios.run(main, autostart: false, files: [("census.csv", two_districts)], scene)
+}
+
+fn printed(text: Str) -> CommandResult { CommandResult { stdout: "{text}\n" } }
+
+fn refused(exit_code: u8, message: Str) -> CommandResult {
+  CommandResult { exit_code, stderr: "shared-language: {message}\n" }
+}
+
+test "chance pools the districts, and so includes pairs across the line" with scenarios {
+  with_census(() => {
+    expect run_command("chance census.csv") == printed("""
+      2 districts combined: 5 people, 10 possible groups of 2
+
+      Can all talk    Chance  Groups  Exactly
+      directly      60.0000%       6  3/5
+      """)
+  })
+}
+
+test "a district that's named twice isn't pooled with itself" with scenarios {
+  with_census(() => {
+    expect run_command("chance - -d South -d south", input: two_districts) == printed("""
+      South: 2 people, 1 possible group of 2
+
+      Can all talk     Chance  Groups  Exactly
+      directly      100.0000%       1  1/1
+      """)
+  })
+}
+
+test "a question with no answer is refused" with scenarios {
+  with_census(() => {
+    expect run_command("chance census.csv -g 6") == refused(1, "can't choose 6 from 5 people")
+    expect run_command("chance census.csv -d West")
+      == refused(1, "there's no district called \"West\"")
+    expect run_command("chance -", input: two_districts + "\nSouth,Italian,-4")
+      == refused(1, "line 5: \"-4\" isn't a number of people, written in digits alone")
+  })
+}
+
+test "a wrong option or a missing file exits with 2" with scenarios {
+  with_census(() => {
+    expect run_command("chance census.csv -g 1")
+      == refused(2, "--group must be 2 to 100 (see --help)")
+    expect run_command("chance absent.csv") == refused(2, "\"absent.csv\": no such file or folder")
+  })
+}
