@@ -24,8 +24,23 @@ test "chance pools the districts, and so includes pairs across the line" with sc
     expect run_command("chance census.csv") == printed("""
       2 districts combined: 5 people, 10 possible groups of 2
 
-      Can all talk    Chance  Groups  Exactly
-      directly      60.0000%       6  3/5
+      Can all talk                   Chance  Groups  Exactly
+      directly                     60.0000%       6  3/5
+      only through an interpreter   0.0000%       0  0/1
+      either way                   60.0000%       6  3/5
+      """)
+  })
+}
+
+test "chance counts the groups that one member can bridge" with scenarios {
+  with_census(() => {
+    expect run_command("chance census.csv --group 3") == printed("""
+      2 districts combined: 5 people, 10 possible groups of 3
+
+      Can all talk                   Chance  Groups  Exactly
+      directly                     20.0000%       2  1/5
+      only through an interpreter  40.0000%       4  2/5
+      either way                   60.0000%       6  3/5
       """)
   })
 }
@@ -35,8 +50,10 @@ test "a district that's named twice isn't pooled with itself" with scenarios {
     expect run_command("chance - -d South -d south", input: two_districts) == printed("""
       South: 2 people, 1 possible group of 2
 
-      Can all talk     Chance  Groups  Exactly
-      directly      100.0000%       1  1/1
+      Can all talk                    Chance  Groups  Exactly
+      directly                     100.0000%       1  1/1
+      only through an interpreter    0.0000%       0  0/1
+      either way                   100.0000%       1  1/1
       """)
   })
 }

@@ -38,3 +38,17 @@ pub fn groups(residents: [Resident], size: Int) -> List<List<Resident>> {
 pub fn shares_a_language(group: [Resident]) -> Bool {
   [0, 1, 2, 3, 4].any(language => group.all(member => speaks(member, language)))
 }
+
+// True if one member could talk to each of the others, and so interpret for them all.
+pub fn has_an_interpreter(group: [Resident]) -> Bool {
+  for interpreter in 0..group.size {
+    var reaches_all = true
+    for other in 0..group.size {
+      if other != interpreter and (group[interpreter] & group[other]) == 0 { reaches_all = false }
+    }
+
+    if reaches_all { return true }
+  }
+
+  false
+}

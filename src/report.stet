@@ -2,6 +2,7 @@
 import big { Integer }
 import printf
 import unicode
+import ./bridging { talking_groups }
 import ./census { District }
 import ./chance { Chance }
 import ./counting { GroupSize, all_groups }
@@ -20,9 +21,12 @@ pub fn chances(district: District, size: GroupSize) -> Text {
 
   all = all_groups(people, size)
   direct = sharing_groups(district.population, size)
+  talking = talking_groups(district.population, size)
   rows: List<List<Text>> = [
     ["Can all talk", "Chance", "Groups", "Exactly"],
     chance_row("directly", direct, all),
+    chance_row("only through an interpreter", talking.sub(direct), all),
+    chance_row("either way", talking, all),
   ]
 
   groups = if people == size { "group" } else { "groups" }
