@@ -1,44 +1,110 @@
 // Counts the groups that can all talk, because some member shares a language with each of the
 // others. Such a member is called a hub here. In a group that shares a language, everyone is one.
 import big { Integer }
+import bitset { BitSet }
+import parallel
 import ./counting { GroupSize, groups_by_size }
-import ./population { Cohort, headcount }
+import ./population { Cohort, Headcount, Language }
 import ./sharing
+
+// For each cohort's position, the positions of the cohorts that it shares a language with.
+type Links = List<BitSet>
+
+// People who are alike for the question at hand. `cohort` is the position of one that stands for
+// them all.
+data Kind { cohort: Size, people: Headcount }
 
 pub fn talking_groups(population: [Cohort], size: GroupSize) -> Integer {
   // A pair has nobody else to interpret.
   if size == 2 { return sharing.sharing_groups(population, size) }
 
-  speakers = population.filter(cohort => not cohort.languages.is_empty())
-  groups_with_hub(speakers, [], size)[size]
+  speakers = population.filter(cohort => cohort.people > 0 and not cohort.languages.is_empty())
+  kinds = List.filled_by(speakers.size, at => Kind { cohort: at, people: speakers[at].people })
+  groups_with_hub(links_between(speakers), kinds, [], size)[size]
 }
 
-fn can_talk(a: Cohort, b: Cohort) -> Bool { a.languages.any(language => b.languages.has(language)) }
+fn links_between(population: [Cohort]) -> Links {
+  var speakers = Map<Language, BitSet>()
+  for at, cohort in population {
+    for language in cohort.languages { speakers.get_or_insert(language, BitSet.new()).add(at) }
+  }
+
+  population.map(cohort => {
+    var linked = BitSet.new()
+    for language in cohort.languages { linked.add_all(speakers[language]) }
+    linked
+  })
+}
 
 // Counts the groups of each size up to `largest` that are drawn from `candidates` and `others`, and
 // have a hub who is one of the candidates.
 //
-// A group is counted under the first cohort that gives it a hub. So it has one or more people from
-// that cohort, and the rest are people they can talk to, with no hub from an earlier cohort. The
-// ways to choose that rest come from asking the same question of a smaller group.
-fn groups_with_hub(candidates: [Cohort], others: [Cohort], largest: Size) -> List<Integer> {
+// A group is counted under the first kind that gives it a hub, so one with several counts once.
+fn groups_with_hub(
+  links: Links,
+  candidates: [Kind],
+  others: [Kind],
+  largest: Size,
+) -> List<Integer> {
   var totals = List.filled(largest + 1, Integer.from_int(0))
-  if largest == 0 { return totals }
+  if candidates.is_empty() { return totals }
+  if largest == 1 {
+    totals[1] = Integer.from_int(headcount(candidates))
+    return totals
+  }
 
-  for at, hubs in candidates {
-    earlier = candidates[..at].filter(cohort => can_talk(hubs, cohort))
-    later = (candidates[at + 1..] + others).filter(cohort => can_talk(hubs, cohort))
-    hub_choices = groups_by_size(hubs.people, largest)
-    rest_choices = groups_by_size(headcount(earlier) + headcount(later), largest - 1)
-    counted_already = groups_with_hub(earlier, later, largest - 1)
-    for rest_size in 0..largest {
-      new_rests = rest_choices[rest_size].sub(counted_already[rest_size])
-      for hub_count in 1..=largest - rest_size {
-        edit total = totals[hub_count + rest_size]
-        total = total.add(hub_choices[hub_count].mul(new_rests))
-      }
-    }
+  // Merging leaves the counts as they are, and so does sorting. With the best linked kinds first,
+  // a lingua franca's speakers soon become one kind, which is what makes a large census practical.
+  everyone = cohorts_of(candidates + others)
+  hub_kinds = merge_alike(links, candidates, everyone)
+    .sorted_by(kind => -links[kind.cohort].count_shared(everyone))
+  kinds = hub_kinds + merge_alike(links, others, cohorts_of(hub_kinds))
+  by_first_hub =
+    parallel.filled_by(hub_kinds.size, at => groups_first_led_by(links, kinds, at, largest))
+  for counts in by_first_hub {
+    for size, count in counts { totals[size] = totals[size].add(count) }
   }
 
   totals
 }
+
+// Counts the groups of each size that have a hub of the kind at `at`, and none of an earlier kind.
+// Such a group has one or more people of that kind, and the rest are people that they can talk to.
+// To find the rests that bring an earlier hub, we ask the first question again of a smaller group.
+fn groups_first_led_by(links: Links, kinds: [Kind], at: Size, largest: Size) -> List<Integer> {
+  hubs = kinds[at]
+  linked = links[hubs.cohort]
+  earlier = kinds[..at].filter(kind => linked.has(kind.cohort))
+  later = kinds[at + 1..].filter(kind => linked.has(kind.cohort))
+  hub_choices = groups_by_size(hubs.people, largest)
+  rests = groups_by_size(headcount(earlier) + headcount(later), largest - 1)
+  rests_with_hub = groups_with_hub(links, earlier, later, largest - 1)
+
+  var counts = List.filled(largest + 1, Integer.from_int(0))
+  for rest_size in 0..largest {
+    new_rests = rests[rest_size].sub(rests_with_hub[rest_size])
+    for hub_count in 1..=largest - rest_size {
+      edit count = counts[hub_count + rest_size]
+      count = count.add(hub_choices[hub_count].mul(new_rests))
+    }
+  }
+
+  counts
+}
+
+// Merges the kinds that can talk to just the same ones of these listeners.
+fn merge_alike(links: Links, kinds: [Kind], listeners: BitSet) -> List<Kind> {
+  var merged = Map<List<u64>, Kind>(), heard_by = BitSet.new()
+  for kind in kinds {
+    heard_by.clear()
+    heard_by.add_all(listeners)
+    heard_by.retain_all(links[kind.cohort])
+    merged.get_or_insert(heard_by.key(), Kind { ..kind, people: 0 }).people += kind.people
+  }
+
+  merged.values()
+}
+
+fn cohorts_of(kinds: [Kind]) -> BitSet { BitSet.of(kinds.map(kind => kind.cohort)) }
+
+fn headcount(kinds: [Kind]) -> Headcount { kinds.sum(kind => kind.people) }
