@@ -25,3 +25,9 @@ pub fn Chance.fraction(self) -> Text {
   denominator = @out_of.div_rem_floor(divisor) else panic("out_of is positive")
   "{numerator.quotient}/{denominator.quotient}"
 }
+
+// Compares exactly, even where the percentages are the same. Returns 1 if this is the likelier, -1
+// if `other` is, and 0 for a tie.
+pub fn Chance.compare(self, other: Chance) -> Int {
+  @cases.mul(other.out_of).compare(other.cases.mul(@out_of))
+}

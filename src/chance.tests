@@ -21,3 +21,9 @@ test "a fraction is in its lowest terms" {
   expect chance(0, 45).fraction() == "0/1"
   expect chance(45, 45).fraction() == "1/1"
 }
+
+test "chances that round alike are still told apart" {
+  expect chance(1, 3).compare(chance(333_333_333, 1_000_000_000)) == 1
+  expect chance(333_333_333, 1_000_000_000).compare(chance(1, 3)) == -1
+  expect chance(1, 3).compare(chance(2, 6)) == 0
+}

@@ -14,7 +14,8 @@ data Options {
 }
 
 type Command =
-  | chance(census: cli.FileOrDash, Group)  // the exact chances, with the districts pooled
+  | chance(census: cli.FileOrDash, Group)   // the exact chances, with the districts pooled
+  | compare(census: cli.FileOrDash, Group)  // the chances in each district, and then pooled
 
 data Group {
   size: GroupSize = 2,  // how many people are chosen
@@ -33,6 +34,8 @@ fn run(options: Options) -> Text {
       districts = read_census(file).select(options.districts)
       report.chances(census.combined(districts), group.size)
     }
+    :compare(file, group) =>
+      report.comparison(read_census(file).select(options.districts), group.size)
   }
 }
 

@@ -75,3 +75,43 @@ test "a wrong option or a missing file exits with 2" with scenarios {
     expect run_command("chance absent.csv") == refused(2, "\"absent.csv\": no such file or folder")
   })
 }
+
+test "compare pools the people, and doesn't average the districts" with scenarios {
+  with_census(() => {
+    expect run_command("compare census.csv -d South -d North") == printed("""
+      Chance that 2 residents can all talk, directly or through an interpreter
+
+      District              People   Directly  Either way
+      North                      3  100.0000%   100.0000%
+      South                      2  100.0000%   100.0000%
+      2 districts combined       5   60.0000%    60.0000%
+      """)
+  })
+}
+
+test "compare ranks by either way, then directly, and puts the too small last" with scenarios {
+  input = """
+    district,languages,people
+    Tiny,French,2
+    Split,French,3
+    Split,German,1
+    Bridged,French,1
+    Bridged,French+German,1
+    Bridged,German,1
+    Plain,German,3
+    Empty,German,0
+    """
+  with_census(() => {
+    expect run_command("compare - -g 3", input: input) == printed("""
+      Chance that 3 residents can all talk, directly or through an interpreter
+
+      District              People   Directly  Either way
+      Plain                      3  100.0000%   100.0000%
+      Bridged                    3    0.0000%   100.0000%
+      Split                      4   25.0000%    25.0000%
+      Tiny                       2        n/a         n/a
+      Empty                      0        n/a         n/a
+      5 districts combined      12   25.0000%    38.6364%
+      """)
+  })
+}

@@ -2,12 +2,11 @@
 import big { Integer }
 import printf
 import unicode
-import ./bridging { talking_groups }
 import ./census { District }
 import ./chance { Chance }
-import ./counting { GroupSize, all_groups }
+import ./counting { GroupSize }
 import ./population { headcount }
-import ./sharing { sharing_groups }
+import ./talk { Chances }
 
 pub data TooFewPeople { people: Int, needed: Int }
 
@@ -17,26 +16,58 @@ TooFewPeople is Shown {
 
 pub fn chances(district: District, size: GroupSize) -> Text {
   people = headcount(district.population)
-  if people < size { fail TooFewPeople { people, needed: size } }
-
-  all = all_groups(people, size)
-  direct = sharing_groups(district.population, size)
-  talking = talking_groups(district.population, size)
+  Chances { direct, either_way } = talk.chances(district.population, size)
+    else fail TooFewPeople { people, needed: size }
+  bridged = Chance { ..either_way, cases: either_way.cases.sub(direct.cases) }
   rows: List<List<Text>> = [
     ["Can all talk", "Chance", "Groups", "Exactly"],
-    chance_row("directly", direct, all),
-    chance_row("only through an interpreter", talking.sub(direct), all),
-    chance_row("either way", talking, all),
+    chance_row("directly", direct),
+    chance_row("only through an interpreter", bridged),
+    chance_row("either way", either_way),
   ]
 
   groups = if people == size { "group" } else { "groups" }
-  title = "{heading(district)}, {count_text(all)} possible {groups} of {size}"
+  title = "{heading(district)}, {count_text(direct.out_of)} possible {groups} of {size}"
   "{title}\n\n{unicode.format_table(rows, [:left, :right, :right, :left])}"
 }
 
-fn chance_row(label: Str, groups: Integer, all: Integer) -> List<Text> {
-  odds = Chance { cases: groups, out_of: all }
-  [label, odds.percent(), count_text(groups), odds.fraction()]
+fn chance_row(label: Str, odds: Chance) -> List<Text> {
+  [label, odds.percent(), count_text(odds.cases), odds.fraction()]
+}
+
+// A district's line in a comparison.
+data Standing { name: Text, people: Int, chances: Chances? }
+
+// Lists the districts from the likeliest to talk, and then all of them pooled.
+pub fn comparison(districts: [District], size: GroupSize) -> Text {
+  var standings = districts.map(district => standing(district, size))
+  standings.sort_with((a, b) => ranks_above(a, b))
+  if districts.size > 1 { standings.push(standing(census.combined(districts), size)) }
+
+  var rows: List<List<Text>> = [["District", "People", "Directly", "Either way"]]
+  rows.append(standings.map(each => each.row()))
+  title = "Chance that {size} residents can all talk, directly or through an interpreter"
+  "{title}\n\n{unicode.format_table(rows, [:left, :right, :right, :right])}"
+}
+
+fn standing(district: District, size: GroupSize) -> Standing {
+  Standing {
+    name: district.name,
+    people: headcount(district.population),
+    chances: talk.chances(district.population, size),
+  }
+}
+
+// A district that's too small for a group goes below all the others.
+fn ranks_above(a: Standing, b: Standing) -> Bool {
+  first = a.chances else return false
+  second = b.chances else return true
+  (first.either_way.compare(second.either_way), first.direct.compare(second.direct)) > (0, 0)
+}
+
+fn Standing.row(self) -> List<Text> {
+  Chances { direct, either_way } = @chances else return [@name, @people.with_commas(), "n/a", "n/a"]
+  [@name, @people.with_commas(), direct.percent(), either_way.percent()]
 }
 
 fn heading(district: District) -> Text {
