@@ -14,8 +14,9 @@ data Options {
 }
 
 type Command =
-  | chance(census: cli.FileOrDash, Group)   // the exact chances, with the districts pooled
+  | chance(census: cli.FileOrDash, Group)  // the exact chances, with the districts pooled
   | compare(census: cli.FileOrDash, Group)  // the chances in each district, and then pooled
+  | reach(census: cli.FileOrDash)  // the one, two and three languages that reach the most people
 
 data Group {
   size: GroupSize = 2,  // how many people are chosen
@@ -36,6 +37,10 @@ fn run(options: Options) -> Text {
     }
     :compare(file, group) =>
       report.comparison(read_census(file).select(options.districts), group.size)
+    :reach(file) => {
+      whole = read_census(file)
+      report.best_languages(census.combined(whole.select(options.districts)), whole.languages)
+    }
   }
 }
 

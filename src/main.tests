@@ -115,3 +115,41 @@ test "compare ranks by either way, then directly, and puts the too small last" w
       """)
   })
 }
+
+test "reach lists the best set of each size" with scenarios {
+  input = """
+    district,languages,people
+    Port,English+French,3000
+    Port,English+German,3000
+    Port,French,2000
+    Port,German,2000
+    Hills,Romansh,500
+    Hills,Italian,1500
+    """
+  with_census(() => {
+    expect run_command("reach -", input: input) == printed("""
+      2 districts combined: 12,000 people
+
+      Languages  Reached     Share  Best set
+              1    6,000  50.0000%  English
+              2   10,000  83.3333%  French + German
+              3   11,500  95.8333%  French + German + Italian
+      """)
+
+    // A third language would reach nobody new here.
+    expect run_command("reach - -d Port", input: input) == printed("""
+      Port: 10,000 people
+
+      Languages  Reached      Share  Best set
+              1    6,000   60.0000%  English
+              2   10,000  100.0000%  French + German
+      """)
+  })
+}
+
+test "reach says so when there's nobody to reach" with scenarios {
+  with_census(() => {
+    expect run_command("reach -", input: "district,languages,people\nMoor,French,0")
+      == printed("Moor: 0 people\n\nNo language reaches anyone.")
+  })
+}

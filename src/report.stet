@@ -6,6 +6,7 @@ import ./census { District }
 import ./chance { Chance }
 import ./counting { GroupSize }
 import ./population { headcount }
+import ./reach { best_set, max_set_size, people_reached }
 import ./talk { Chances }
 
 pub data TooFewPeople { people: Int, needed: Int }
@@ -68,6 +69,29 @@ fn ranks_above(a: Standing, b: Standing) -> Bool {
 fn Standing.row(self) -> List<Text> {
   Chances { direct, either_way } = @chances else return [@name, @people.with_commas(), "n/a", "n/a"]
   [@name, @people.with_commas(), direct.percent(), either_way.percent()]
+}
+
+// Lists the best set of each size, up to three. A size that reaches nobody new is left out, so the
+// last row is the smallest set that reaches the most.
+pub fn best_languages(district: District, names: [Text]) -> Text {
+  people = headcount(district.population)
+  var rows: List<List<Text>> = [["Languages", "Reached", "Share", "Best set"]], most_reached = 0
+  for size in 1..=max_set_size {
+    chosen = best_set(district.population, size)
+    reached = people_reached(district.population, chosen)
+    if reached <= most_reached { continue }
+
+    most_reached = reached
+    share = Chance { cases: Integer.from_int(reached), out_of: Integer.from_int(people) }
+    listed = chosen.sorted().map(language => names[language]).join(" + ")
+    rows.push(["{chosen.size}", reached.with_commas(), share.percent(), listed])
+  }
+
+  if most_reached == 0 {
+    return "{heading(district)}\n\nNo language reaches anyone.\n"
+  }
+
+  "{heading(district)}\n\n{unicode.format_table(rows, [:right, :right, :right, :left])}"
 }
 
 fn heading(district: District) -> Text {
