@@ -2,8 +2,8 @@ import cli
 import io
 import system
 import ./census
-import ./counting { GroupSize }
 import ./report
+import ./talk { Question }
 
 // Works out the exact chance that randomly chosen residents can all talk together.
 // CENSUS is a CSV file, or - for standard input, with the columns district, languages and people,
@@ -14,16 +14,11 @@ data Options {
 }
 
 type Command =
-  | chance(census: cli.FileOrDash, Group)  // the exact chances, with the districts pooled
-  | compare(census: cli.FileOrDash, Group)  // the chances in each district, and then pooled
+  | chance(census: cli.FileOrDash, Question)  // the exact chances, with the districts pooled
+  | compare(census: cli.FileOrDash, Question)  // the chances in each district, and then pooled
   | reach(census: cli.FileOrDash)  // the one, two and three languages that reach the most people
 
-data Group {
-  size: GroupSize = 2,  // how many people are chosen
-}
-
 Options is cli.Cli { districts as "-d --district NAME", command as "COMMAND" }
-Group is cli.Cli { size as "-g --group N" }
 
 fn read_census(file: cli.FileOrDash) -> census.Census {
   census.parse(io.reader_or_stdin(file.path()).read_all())
@@ -31,12 +26,12 @@ fn read_census(file: cli.FileOrDash) -> census.Census {
 
 fn run(options: Options) -> Text {
   match options.command {
-    :chance(file, group) => {
+    :chance(file, question) => {
       districts = read_census(file).select(options.districts)
-      report.chances(census.combined(districts), group.size)
+      report.chances(census.combined(districts), question)
     }
-    :compare(file, group) =>
-      report.comparison(read_census(file).select(options.districts), group.size)
+    :compare(file, question) =>
+      report.comparison(read_census(file).select(options.districts), question)
     :reach(file) => {
       whole = read_census(file)
       report.best_languages(census.combined(whole.select(options.districts)), whole.languages)

@@ -79,7 +79,7 @@ test "a wrong option or a missing file exits with 2" with scenarios {
 test "compare pools the people, and doesn't average the districts" with scenarios {
   with_census(() => {
     expect run_command("compare census.csv -d South -d North") == printed("""
-      Chance that 2 residents can all talk, directly or through an interpreter
+      Chance that 2 residents can all talk directly or through an interpreter
 
       District              People   Directly  Either way
       North                      3  100.0000%   100.0000%
@@ -103,7 +103,7 @@ test "compare ranks by either way, then directly, and puts the too small last" w
     """
   with_census(() => {
     expect run_command("compare - -g 3", input: input) == printed("""
-      Chance that 3 residents can all talk, directly or through an interpreter
+      Chance that 3 residents can all talk directly or through an interpreter
 
       District              People   Directly  Either way
       Plain                      3  100.0000%   100.0000%
@@ -151,5 +151,24 @@ test "reach says so when there's nobody to reach" with scenarios {
   with_census(() => {
     expect run_command("reach -", input: "district,languages,people\nMoor,French,0")
       == printed("Moor: 0 people\n\nNo language reaches anyone.")
+  })
+}
+
+test "--direct leaves out the interpreter" with scenarios {
+  with_census(() => {
+    expect run_command("chance census.csv -g 3 --direct") == printed("""
+      2 districts combined: 5 people, 10 possible groups of 3
+
+      Can all talk    Chance  Groups  Exactly
+      directly      20.0000%       2  1/5
+      """)
+    expect run_command("compare census.csv -g 3 --direct") == printed("""
+      Chance that 3 residents can all talk directly
+
+      District              People   Directly
+      North                      3  100.0000%
+      South                      2        n/a
+      2 districts combined       5   20.0000%
+      """)
   })
 }

@@ -4,10 +4,9 @@ import printf
 import unicode
 import ./census { District }
 import ./chance { Chance }
-import ./counting { GroupSize }
 import ./population { headcount }
 import ./reach { best_set, max_set_size, people_reached }
-import ./talk { Chances }
+import ./talk { Chances, Question }
 
 pub data TooFewPeople { people: Int, needed: Int }
 
@@ -15,20 +14,21 @@ TooFewPeople is Shown {
   fn text(self) -> Text { "can't choose {@needed} from {people_text(@people)}" }
 }
 
-pub fn chances(district: District, size: GroupSize) -> Text {
+pub fn chances(district: District, question: Question) -> Text {
   people = headcount(district.population)
-  Chances { direct, either_way } = talk.chances(district.population, size)
-    else fail TooFewPeople { people, needed: size }
-  bridged = Chance { ..either_way, cases: either_way.cases.sub(direct.cases) }
-  rows: List<List<Text>> = [
-    ["Can all talk", "Chance", "Groups", "Exactly"],
-    chance_row("directly", direct),
-    chance_row("only through an interpreter", bridged),
-    chance_row("either way", either_way),
-  ]
+  Chances { direct, either_way } = talk.chances(district.population, question)
+    else fail TooFewPeople { people, needed: question.size }
 
-  groups = if people == size { "group" } else { "groups" }
-  title = "{heading(district)}, {count_text(direct.out_of)} possible {groups} of {size}"
+  var rows: List<List<Text>> = [["Can all talk", "Chance", "Groups", "Exactly"]]
+  rows.push(chance_row("directly", direct))
+  if either_way is some(talking) {
+    bridged = Chance { ..talking, cases: talking.cases.sub(direct.cases) }
+    rows.push(chance_row("only through an interpreter", bridged))
+    rows.push(chance_row("either way", talking))
+  }
+
+  groups = if people == question.size { "group" } else { "groups" }
+  title = "{heading(district)}, {count_text(direct.out_of)} possible {groups} of {question.size}"
   "{title}\n\n{unicode.format_table(rows, [:left, :right, :right, :left])}"
 }
 
@@ -40,22 +40,29 @@ fn chance_row(label: Str, odds: Chance) -> List<Text> {
 data Standing { name: Text, people: Int, chances: Chances? }
 
 // Lists the districts from the likeliest to talk, and then all of them pooled.
-pub fn comparison(districts: [District], size: GroupSize) -> Text {
-  var standings = districts.map(district => standing(district, size))
+pub fn comparison(districts: [District], question: Question) -> Text {
+  var standings = districts.map(district => standing(district, question))
   standings.sort_with((a, b) => ranks_above(a, b))
-  if districts.size > 1 { standings.push(standing(census.combined(districts), size)) }
+  if districts.size > 1 {
+    standings.push(standing(census.combined(districts), question))
+  }
 
-  var rows: List<List<Text>> = [["District", "People", "Directly", "Either way"]]
-  rows.append(standings.map(each => each.row()))
-  title = "Chance that {size} residents can all talk, directly or through an interpreter"
+  var header: List<Text> = ["District", "People", "Directly"]
+  var title = "Chance that {question.size} residents can all talk directly"
+  if not question.direct_only {
+    header.push("Either way")
+    title += " or through an interpreter"
+  }
+
+  rows = [header] + standings.map(each => each.row(header.size))
   "{title}\n\n{unicode.format_table(rows, [:left, :right, :right, :right])}"
 }
 
-fn standing(district: District, size: GroupSize) -> Standing {
+fn standing(district: District, question: Question) -> Standing {
   Standing {
     name: district.name,
     people: headcount(district.population),
-    chances: talk.chances(district.population, size),
+    chances: talk.chances(district.population, question),
   }
 }
 
@@ -63,12 +70,19 @@ fn standing(district: District, size: GroupSize) -> Standing {
 fn ranks_above(a: Standing, b: Standing) -> Bool {
   first = a.chances else return false
   second = b.chances else return true
-  (first.either_way.compare(second.either_way), first.direct.compare(second.direct)) > (0, 0)
+  overall = (first.either_way else first.direct).compare(second.either_way else second.direct)
+  overall > 0 or (overall == 0 and first.direct.compare(second.direct) > 0)
 }
 
-fn Standing.row(self) -> List<Text> {
-  Chances { direct, either_way } = @chances else return [@name, @people.with_commas(), "n/a", "n/a"]
-  [@name, @people.with_commas(), direct.percent(), either_way.percent()]
+fn Standing.row(self, column_count: Size) -> List<Text> {
+  var cells: List<Text> = [@name, @people.with_commas()]
+  if @chances is some(found) {
+    cells.push(found.direct.percent())
+    if found.either_way is some(talking) { cells.push(talking.percent()) }
+  }
+
+  cells.grow_to(column_count, "n/a")
+  cells
 }
 
 // Lists the best set of each size, up to three. A size that reaches nobody new is left out, so the

@@ -1,20 +1,29 @@
 // The chances that a group, chosen at random from a population, can all talk together.
+import cli
 import ./bridging { talking_groups }
 import ./chance { Chance }
 import ./counting { GroupSize, all_groups }
 import ./population { Cohort, headcount }
 import ./sharing { sharing_groups }
 
-pub data Chances { direct: Chance, either_way: Chance }
+pub data Question {
+  size: GroupSize = 2,  // how many people are chosen
+  direct_only: Bool,    // leave out interpreters, which take long for large groups
+}
+
+pub Question is cli.Cli { size as "-g --group N", direct_only as "--direct" }
+
+// `either_way` is directly or through one interpreter, and is none if that wasn't asked.
+pub data Chances { direct: Chance, either_way: Chance? }
 
 // Returns none if there are too few people to make a group.
-pub fn chances(population: [Cohort], size: GroupSize) -> Chances? {
+pub fn chances(population: [Cohort], question: Question) -> Chances? {
+  Question { size, direct_only } = question
   people = headcount(population)
   if people < size { return none }
 
   out_of = all_groups(people, size)
-  Chances {
-    direct: Chance { cases: sharing_groups(population, size), out_of },
-    either_way: Chance { cases: talking_groups(population, size), out_of },
-  }
+  direct = Chance { cases: sharing_groups(population, size), out_of }
+  if direct_only { return Chances { direct, either_way: none } }
+  Chances { direct, either_way: Chance { cases: talking_groups(population, size), out_of } }
 }
