@@ -8,6 +8,14 @@ pub type Headcount = Int where it >= 0
 // The people who speak exactly these languages, and no others. A population is a list of cohorts.
 pub data Cohort { languages: List<Language>, people: Headcount }
 
+// Lists every person by the languages that they speak.
+pub spec fn residents(population: [Cohort]) -> [List<Language>] {
+  claim result.size == population.sum(cohort => cohort.people)
+
+  last = population.last() else return []
+  residents(population[..population.size - 1]) + range_list(0, last.people).map(_ => last.languages)
+}
+
 pub fn headcount(population: [Cohort]) -> Headcount { population.sum(cohort => cohort.people) }
 
 // Returns the part of the population that speaks the language.
