@@ -1,7 +1,7 @@
 // Reads a census from CSV, with a row for each district and combination of languages.
 import csv
 import unicode
-import ./population { Cohort, Headcount, Language }
+import ./population { Cohort, Headcount, Language, people_with }
 
 pub data District { name: Text, population: List<Cohort> }
 
@@ -166,6 +166,11 @@ pub fn Census.select(self, names: [Text]) -> List<District> {
 
 // Returns the districts as one, which keeps its name if there's only one.
 pub fn combined(districts: [District]) -> District {
+  claim every languages: List<Language> {
+    people_with(result.population, languages)
+      == districts.sum(district => people_with(district.population, languages))
+  }
+
   if districts is [district] { return district }
   District {
     name: "{districts.size} districts combined",

@@ -2,9 +2,9 @@
 import cli
 import ./bridging { talking_groups }
 import ./chance { Chance }
-import ./counting { GroupSize, all_groups }
-import ./population { Cohort, headcount }
-import ./sharing { sharing_groups }
+import ./counting { GroupSize, all_groups, choices }
+import ./population { Cohort, headcount, languages_of, residents }
+import ./sharing { sharing_choices, sharing_groups }
 
 pub data Question {
   size: GroupSize = 2,  // how many people are chosen
@@ -18,6 +18,13 @@ pub data Chances { direct: Chance, either_way: Chance? }
 
 // Returns none if there are too few people to make a group.
 pub fn chances(population: [Cohort], question: Question) -> Chances? {
+  spec everyone = residents(population)
+  claim (result is none) == (everyone.size < question.size)
+  claim if result is some(found) {
+    found.direct.cases.value() == sharing_choices(everyone, question.size, languages_of(population))
+      and found.direct.out_of.value() == choices(everyone.size, question.size)
+  }
+
   Question { size, direct_only } = question
   people = headcount(population)
   if people < size { return none }
