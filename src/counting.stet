@@ -53,7 +53,6 @@ pub fn all_groups(people: Headcount, size: GroupSize) -> Integer {
   // Nobody is paired with themselves, and no pair is counted in both orders.
   claim if size == 2 { 2 * result.value() == people * (people - 1) }
 
-  proof one_more_seat(people, 0)
   proof one_more_seat(people, 1)
   groups_by_size(people, size)[size]
 }

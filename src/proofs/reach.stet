@@ -31,7 +31,6 @@ proof fn best_extension(population: [Cohort], size: Int, language: Language, res
   claim is_tried(population, size, reach_of(population, [language] + rest), language)
 
   reach_splits(population, [language] + rest, 0)
-  prove ([language] + rest).without(0) == rest
   prove every rival: List<Language> {
     if rival.size <= size and rival.has(language) {
       reach_of(population, rival) <= reach_of(population, [language] + rest)
@@ -76,9 +75,7 @@ proof fn nothing_is_better(
 
   if rival.first_where(language => reach_of(population, [language]) > most / size) is some(large) {
     prove population.any(cohort => cohort.languages.has(large))
-    prove is_settled(population, size, most, large)
   } else {
     reach_is_bounded(population, rival, most / size)
-    prove most / size * rival.size <= most / size * size
   }
 }

@@ -50,9 +50,6 @@ proof fn resident_speakers(population: [Cohort], language: Language) {
     others = population[..population.size - 1]
     members = range_list(0, last.people).map(_ => last.languages)
     resident_speakers(others, language)
-    filter_join(residents(others), members, person => person.has(language))
-    filter_join(others, [last], cohort => cohort.languages.has(language))
-    prove population == others + [last]
     if last.languages.has(language) {
       filter_all(members, person => person.has(language))
     } else {
@@ -68,7 +65,6 @@ proof fn one_language_for_all(population: [Cohort], seats: Int, common: [Languag
 
   if common.first_where(language => population.all(cohort => cohort.languages.has(language)))
       is some(shared) {
-    filter_all(population, cohort => cohort.languages.has(shared))
     resident_speakers(population, shared)
     all_groups_share(residents(population), seats, common, shared)
   }
@@ -91,15 +87,5 @@ proof fn one_more_language(
     narrowed = common.filter(language => last.has(language))
     one_more_language(others, seats, common, added)
     one_more_language(others, seats - 1, narrowed, added)
-    filter_join(common, [added], language => last.has(language))
-    filter_join(others, [last], person => person.has(added))
-    prove people == others + [last]
-    if last.has(added) {
-      prove (common + [added]).filter(language => last.has(language)) == narrowed + [added]
-      prove speaking(people, added) == speaking(others, added) + [last]
-    } else {
-      prove (common + [added]).filter(language => last.has(language)) == narrowed
-      prove speaking(people, added) == speaking(others, added)
-    }
   }
 }
