@@ -1,0 +1,35 @@
+#!/bin/sh
+# Runs each command of the built program on a census of a billion people, in 144,000 rows.
+set -e
+
+expect_line() {
+  grep -qE -- "$1" out || { echo "expected a line like '$1', but got:"; tail out; exit 1; }
+}
+
+# Pooled, each of the n = 120 local languages has a = 6,000,000 people who speak only it, and
+# b = 3,000,000 who also speak Link.
+awk 'BEGIN {
+  print "district,languages,people"
+  for (district = 1; district <= 600; district++) {
+    for (language = 1; language <= 120; language++) {
+      print "D" district ",L" language ",10000"
+      print "D" district ",L" language "+Link,5000"
+    }
+  }
+}' > census.csv
+
+"$PROGRAM" chance census.csv --group 4 > out
+# C(nb, 4) + n (C(a + b, 4) - C(b, 4))
+expect_line '^directly .* 699,872,388,314,940,063,359,999,730,000,000 '
+# C(nb, 4) + n (C(a, 4) + C(nb + a, 4) - C(nb, 4) - C(nb - b + a, 4) + C(nb - b, 4))
+expect_line '^either way .* 840,987,347,158,260,063,359,999,730,000,000 '
+
+"$PROGRAM" chance census.csv --group 100 > out
+expect_line '^either way +<0.0001% '
+
+"$PROGRAM" compare census.csv --group 4 > out
+expect_line '^600 districts combined +1,080,000,000 +1.2346% +1.4836%$'
+test "$(grep -c '^D[0-9]' out)" = 600
+
+"$PROGRAM" reach - < census.csv > out
+expect_line '^ +3 +372,000,000 +34.4444% +L1 \+ L10 \+ Link$'
