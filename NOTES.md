@@ -13,3 +13,14 @@
 4. Combined districts are calculated from their pooled people, so groups across district lines are included, and nobody is lost or counted twice.
 5. No language set of the same size reaches more people than the one chosen.
 6. A census that can't be understood is refused, and never gives an answer from part of its rows.
+
+## Other rules
+- People who speak no language are residents. They can be chosen, and then the group can't talk.
+- Names of districts, languages and columns match whatever their case, the spaces around them, or how an accent was typed. The first spelling in the file is the one that's shown.
+- Columns may be in any order, and other columns are ignored.
+- A count is digits alone. A blank, suppressed, negative or fractional count is refused, and so is a census of more than 2^63 - 1 people.
+- A row with a blank district, a blank language beside a `+`, or the same language twice is refused, and so is a census with no rows.
+- A district that's named twice on the command line is used once.
+- Percentages have four places, and halves round up. Only the impossible is shown as 0%, and only the certain as 100%. Others that would round to those are `<0.0001%` and `>99.9999%`.
+- `compare` ranks by the exact chance of talking either way, then directly, and then keeps the file's order. A district with too few people for a group is last, with `n/a`, and its people are still pooled.
+- `reach` leaves out a size that reaches nobody new, so its last row is the smallest set that reaches the most. Of sets that tie, it prefers the most widely spoken language, then whichever adds the most people to it, and between equals the first by name.
