@@ -116,6 +116,53 @@ test "compare ranks by either way, then directly, and puts the too small last" w
   })
 }
 
+test "compare keeps the file's order between districts that tie" with scenarios {
+  // The three that tie are in neither order by name, nor by size, nor in that of their last rows.
+  input = """
+    district,languages,people
+    Nook,French,1
+    Mill,French,2
+    West,German,5
+    Dell,German,0
+    East,French,3
+    Mill,French,2
+    """
+  options = each("", "-d Dell -d East -d West -d Nook -d Mill")
+  with_census(() => {
+    expect run_command("compare - {options}", input: input) == printed("""
+      Chance that 2 residents can all talk directly or through an interpreter
+
+      District              People   Directly  Either way
+      Mill                       4  100.0000%   100.0000%
+      West                       5  100.0000%   100.0000%
+      East                       3  100.0000%   100.0000%
+      Nook                       1        n/a         n/a
+      Dell                       0        n/a         n/a
+      5 districts combined      13   48.7179%    48.7179%
+      """)
+  })
+}
+
+test "compare ranks by the exact chance, where the percentages are the same" with scenarios {
+  input = """
+    district,languages,people
+    Lower,French,100000000
+    Lower,German,1
+    Higher,French,100000001
+    Higher,German,1
+    """
+  with_census(() => {
+    expect run_command("compare - --direct", input: input) == printed("""
+      Chance that 2 residents can all talk directly
+
+      District                   People   Directly
+      Higher                100,000,002  >99.9999%
+      Lower                 100,000,001  >99.9999%
+      2 districts combined  200,000,003  >99.9999%
+      """)
+  })
+}
+
 test "reach lists the best set of each size" with scenarios {
   input = """
     district,languages,people
