@@ -43,6 +43,35 @@ test "the count matches a list of every group in larger towns" {
   expect talking_groups(population, size).to_int() == expected
 }
 
+// A resident who speaks one to three of this many languages.
+fn draw_resident(edit rng: random.Rng, language_count: Int) -> model.Resident {
+  var languages = 0
+  for _ in 0..3 { languages |= 1 << rng.below(language_count) }
+  model.Resident(languages)
+}
+
+test "the count matches a list of every group, when no two residents are alike" {
+  set_time_limit(120s)
+  (resident_count, size, language_count) = each((90, 3, 16), (36, 4, 9), (20, 6, 7))
+  var rng = random.new(each(0..2)), different = Set<model.Resident>()
+  while different.size < resident_count { different.add(draw_resident(edit rng, language_count)) }
+
+  residents = different.keys()
+  population = residents.map(resident => Cohort { languages: model.languages(resident), people: 1 })
+  expected = model.groups(residents, size).count(group => model.has_an_interpreter(group))
+  expect talking_groups(population, size).to_int() == expected
+}
+
+test "the count matches the model for large groups and large cohorts" (seed: u32) {
+  var rng = random.new(seed)
+  size = each(10, 37, 100)
+  headcounts: List<Size> = [0, 1, 2, 9, 40, 101, 1_000_000_000, 1 << 56]
+  town = List.filled_by(8, _ => (draw_resident(edit rng, 7), headcounts[rng.below(8)]))
+  population =
+    town.map(((resident, people)) => Cohort { languages: model.languages(resident), people })
+  expect talking_groups(population, size) == model.groups_with_an_interpreter(town, size)
+}
+
 test "a billion people are counted exactly" {
   population: List<Cohort> = [
     Cohort { languages: [0], people: 600_000_000 },
