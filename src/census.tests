@@ -63,6 +63,13 @@ test "each mistake is reported with its line" {
   }
 }
 
+test "a census is refused if it's unclear which column to read, or where a cell ends" {
+  expect refusal("district,languages,people, People\nNorth,French,1,2\n")
+    == "line 1: two columns have the same name"
+  expect refusal(header + "North,French,1\n\"South,French,2\nEast,French,3\n")
+    == "line 3: a quote isn't closed"
+}
+
 test "a damaged census is read or refused, and never panics" (position: u8, new_byte: u8?) {
   var bytes = concat([header, "North,French+German,12\n\"South, Upper\",,3\n"])
   at = Int(position) % bytes.size

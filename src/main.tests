@@ -1,5 +1,6 @@
 // These tests run the real main on a simulated machine.
 import server/scenarios { CommandResult, run_command }
+import ./drawn
 
 // Within each district every pair can talk, and across the line only North's bilingual can.
 const two_districts = """
@@ -217,5 +218,43 @@ test "--direct leaves out the interpreter" with scenarios {
       South                      2        n/a
       2 districts combined       5   20.0000%
       """)
+  })
+}
+
+// Runs a command on a drawn census, and returns the cells that it prints, or none if it's refused.
+fn run_drawn(command: Str, sample: drawn.Drawn) -> drawn.Table? {
+  result = run_command("{command} - {sample.options()}", input: sample.csv)
+  if result.exit_code == 0 {
+    expect result.stderr == ""
+    return drawn.cells(result.stdout)
+  }
+
+  expect result.exit_code == 1 and result.stdout == ""
+  expect result.stderr.starts_with("shared-language: can't choose")
+  none
+}
+
+test "each command prints what the model does for a drawn census" (seed: u32) with scenarios {
+  set_time_limit(120s)
+  sample = drawn.draw(seed)
+  with_census(() => {
+    expect run_drawn("reach", sample) == sample.reach()
+    for size in 2..=4 {
+      expect run_drawn("chance -g {size}", sample) == sample.chance(size)
+      expect run_drawn("compare -g {size}", sample) == sample.compare(size)
+    }
+  })
+}
+
+test "one bad row anywhere stops every command" (seed: u32) with scenarios {
+  sample = drawn.draw(seed)
+  var lines = sample.csv.lines()
+  at = 1 + Int(seed) % lines.size
+  lines.insert(at, "x,x,x,x")  // Its district is never named on the command line.
+  with_census(() => {
+    for command in ["chance", "compare", "reach"] {
+      expect run_command("{command} - {sample.options()}", input: lines.join("\n"))
+        == refused(1, "line {at + 1}: \"x\" isn't a number of people, written in digits alone")
+    }
   })
 }

@@ -1,0 +1,212 @@
+// Draws a census, writes it as a person might, and works out from the model what each command has
+// to print for it. Nothing here calls the program's own code.
+import random
+import ./model { Resident }
+
+// The ways to write each name. Languages are in order of name, and districts aren't.
+const language_spellings: List<List<Text>> = [
+  ["Arabic", "arabic"],
+  ["Français", "FRANC\u{327}AIS"],
+  ["German", "german", "GERMAN"],
+  ["Min, Eastern", "min, eastern"],
+  ["Zulu", "zulu"],
+]
+
+const district_spellings: List<List<Text>> = [
+  ["North", "north"],
+  ["Genève", "GENE\u{300}VE"],
+  ["South", "SOUTH"],
+  ["East", "east"],
+]
+
+// A name's position in its list, and how it was written.
+data Written { id: Int, spelling: Text }
+
+data Row { district: Written, languages: List<Written>, people: Int }
+
+// `named` is the districts on the command line, which may repeat.
+pub type Drawn { rows: List<Row>, named: List<Written>, pub readonly csv: Text }
+
+// The cells of each line of output.
+pub type Table = List<List<Text>>
+
+pub fn draw(seed: u32) -> Drawn {
+  var rng = random.new(seed)
+  rows = List.filled_by(rng.between(1, 12), _ => draw_row(edit rng))
+  named = List.filled_by(rng.below(2) * rng.between(1, 4), _ => {
+    spell(edit rng, district_spellings, rows[rng.below(rows.size)].district.id)
+  })
+
+  var columns = [0, 1, 2, 3]
+  rng.shuffle(edit columns)
+  var lines: Table = [["District", "languages", " PEOPLE", "age"]]
+  for row in rows {
+    separator = ["+", ";", " + "][rng.below(3)]
+    languages = row.languages.map(language => language.spelling).join(separator)
+    lines.push([" {row.district.spelling}", languages, "{row.people} ", "{rng.below(99)}"])
+  }
+
+  csv = lines.map(cells => columns.map(column => "\"{cells[column]}\"").join(",")).join("\n")
+  Drawn { rows, named, csv }
+}
+
+fn draw_row(edit rng: random.Rng) -> Row {
+  ids = rng.sample([0, 1, 2, 3, 4], [0, 1, 1, 1, 2, 2, 2, 3][rng.below(8)])
+  Row {
+    district: spell(edit rng, district_spellings, rng.below(district_spellings.size)),
+    languages: ids.map(id => spell(edit rng, language_spellings, id)),
+    people: rng.below(4),
+  }
+}
+
+fn spell(edit rng: random.Rng, spellings: [List<Text>], id: Int) -> Written {
+  Written { id, spelling: spellings[id][rng.below(spellings[id].size)] }
+}
+
+pub fn Drawn.options(self) -> Text { @named.map(district => "-d {district.spelling}").join(" ") }
+
+// Splits output into lines, and those into cells, which are two or more spaces apart.
+pub fn cells(output: Str) -> Table {
+  output.lines().filter(line => not line.is_empty()).map(line => {
+    line.split_text("  ").filter(cell => not cell.is_blank()).map(cell => "{cell.trim()}")
+  })
+}
+
+// The districts that are asked about, in the file's order and as they were first written.
+fn Drawn.districts(self) -> List<Written> {
+  var found = List<Written>()
+  for row in @rows {
+    is_wanted = @named.is_empty() or @named.any(district => district.id == row.district.id)
+    if is_wanted and found.all(district => district.id != row.district.id) {
+      found.push(row.district)
+    }
+  }
+
+  found
+}
+
+fn Drawn.residents(self, districts: [Written]) -> List<Resident> {
+  @rows.filter(row => districts.any(district => district.id == row.district.id)).flat_map(row => {
+    List.filled(row.people, Resident(row.languages.sum(language => 1 << language.id)))
+  })
+}
+
+fn Drawn.name(self) -> Text {
+  districts = @districts()
+  if districts is [district] { district.spelling } else { "{districts.size} districts combined" }
+}
+
+fn Drawn.heading(self) -> Text {
+  people = @residents(@districts()).size
+  "{@name()}: {people} {if people == 1 { "person" } else { "people" }}"
+}
+
+data Groups { all: Int, direct: Int, interpreted: Int }
+
+fn count_groups(residents: [Resident], size: Int) -> Groups {
+  groups = model.groups(residents, size)
+  Groups {
+    all: groups.size,
+    direct: groups.count(group => model.shares_a_language(group)),
+    interpreted: groups.count(group => {
+      model.has_an_interpreter(group) and not model.shares_a_language(group)
+    }),
+  }
+}
+
+// A drawn census has too few groups for a chance to round to 0% or 100%.
+fn percent(cases: Int, out_of: Int) -> Text {
+  millionths = (2_000_000 * cases + out_of) / (2 * out_of)
+  "{millionths / 10_000}.{(millionths % 10_000).zero_pad(4)}%"
+}
+
+// Returns none if there are too few people for a group.
+pub fn Drawn.chance(self, size: Int) -> Table? {
+  Groups { all, direct, interpreted } = count_groups(@residents(@districts()), size)
+  if all == 0 { return none }
+
+  groups = if all == 1 { "group" } else { "groups" }
+  [
+    ["{@heading()}, {all.with_commas()} possible {groups} of {size}"],
+    ["Can all talk", "Chance", "Groups", "Exactly"],
+    chance_row("directly", direct, all),
+    chance_row("only through an interpreter", interpreted, all),
+    chance_row("either way", direct + interpreted, all),
+  ]
+}
+
+fn chance_row(label: Str, cases: Int, out_of: Int) -> List<Text> {
+  divisor = cases.gcd(out_of)
+  [label, percent(cases, out_of), cases.with_commas(), "{cases / divisor}/{out_of / divisor}"]
+}
+
+pub fn Drawn.compare(self, size: Int) -> Table {
+  districts = @districts()
+  ranked = districts.sorted_by(district => {
+    Groups { all, direct, interpreted } = count_groups(@residents([district]), size)
+
+    // These fractions are small enough that floats rank them exactly.
+    if all == 0 { return (1.0, 1.0) }
+    (-F64(direct + interpreted) / F64(all), -F64(direct) / F64(all))
+  })
+
+  var lines: Table = [
+    ["Chance that {size} residents can all talk directly or through an interpreter"],
+    ["District", "People", "Directly", "Either way"],
+  ]
+  for district in ranked {
+    lines.push(compare_row(district.spelling, @residents([district]), size))
+  }
+
+  if districts.size > 1 {
+    lines.push(compare_row(@name(), @residents(districts), size))
+  }
+
+  lines
+}
+
+fn compare_row(name: Str, residents: [Resident], size: Int) -> List<Text> {
+  Groups { all, direct, interpreted } = count_groups(residents, size)
+  if all == 0 { return [name, "{residents.size}", "n/a", "n/a"] }
+  [name, "{residents.size}", percent(direct, all), percent(direct + interpreted, all)]
+}
+
+pub fn Drawn.reach(self) -> Table {
+  residents = @residents(@districts())
+  var lines: Table = [[@heading()], ["Languages", "Reached", "Share", "Best set"]], most = 0
+  for size in 1..=3 {
+    chosen = best_set(residents, size)
+    reached = reach_of(residents, chosen)
+    if reached == most { continue }
+
+    most = reached
+    names = chosen.sorted().map(id => @language_name(id)).join(" + ")
+    lines.push(["{size}", "{reached}", percent(reached, residents.size), names])
+  }
+
+  if most == 0 { [[@heading()], ["No language reaches anyone."]] } else { lines }
+}
+
+fn Drawn.language_name(self, id: Int) -> Text {
+  written = @rows.flat_map(row => row.languages)
+  (written.first_where(language => language.id == id) else panic("somebody speaks it")).spelling
+}
+
+fn reach_of(residents: [Resident], languages: [Int]) -> Int {
+  residents.count(resident => languages.any(language => model.speaks(resident, language)))
+}
+
+// Tries every list of languages. Of those that reach the most, it takes the one whose first
+// language reaches the most, or is first by name, and so on for the next.
+fn best_set(residents: [Resident], size: Int) -> List<Int> {
+  var lists: List<List<Int>> = [[]]
+  for _ in 0..size {
+    lists = lists.flat_map(list => [0, 1, 2, 3, 4].map(next => list + [next]))
+  }
+
+  lists.max_by(list => {
+    var merits: List<Int> = [reach_of(residents, list)]
+    for at, language in list { merits += [reach_of(residents, list[..at + 1]), -language] }
+    merits
+  }) else panic("there are lists of every size")
+}
