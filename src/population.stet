@@ -11,6 +11,9 @@ pub data Cohort { languages: List<Language>, people: Headcount }
 // Lists every person by the languages that they speak.
 pub spec fn residents(population: [Cohort]) -> [List<Language>] {
   claim result.size == population.sum(cohort => cohort.people)
+  claim every person in result {
+    any cohort in population { cohort.languages == person }
+  }
 
   last = population.last() else return []
   residents(population[..population.size - 1]) + range_list(0, last.people).map(_ => last.languages)

@@ -3,6 +3,7 @@ part proofs/sharing
 
 import big { Integer }
 import ./counting { GroupSize, all_groups, choices }
+import ./groups { direct_count, groups_of, shares_a_language }
 import ./population { Cohort, Language, headcount, languages_of, residents, speakers_of }
 
 // The ways to fill the seats with different people, who all speak some one of the `common`
@@ -20,10 +21,12 @@ pub spec fn sharing_choices(people: [List<Language>], seats: Int, common: [Langu
 
 pub fn sharing_groups(population: [Cohort], size: GroupSize) -> Integer {
   claim result.value() == sharing_choices(residents(population), size, languages_of(population))
+  claim result.value() == direct_count(residents(population), size)
 
   // However many languages they share, there are never more such groups than there are groups.
   claim 0 <= result.value() <= choices(residents(population).size, size)
 
+  proof narrowing_is_listing(residents(population), size, languages_of(population), [])
   proof never_too_many(residents(population), size, languages_of(population))
   groups_sharing_one_of(population, size, languages_of(population))
 }

@@ -3,8 +3,9 @@ import cli
 import ./bridging { talking_groups }
 import ./chance { Chance }
 import ./counting { GroupSize, all_groups, choices }
-import ./population { Cohort, headcount, languages_of, residents }
-import ./sharing { sharing_choices, sharing_groups }
+import ./groups { direct_count }
+import ./population { Cohort, headcount, residents }
+import ./sharing { sharing_groups }
 
 pub data Question {
   size: GroupSize = 2,  // how many people are chosen
@@ -21,7 +22,7 @@ pub fn chances(population: [Cohort], question: Question) -> Chances? {
   spec everyone = residents(population)
   claim (result is none) == (everyone.size < question.size)
   claim if result is some(found) {
-    found.direct.cases.value() == sharing_choices(everyone, question.size, languages_of(population))
+    found.direct.cases.value() == direct_count(everyone, question.size)
       and found.direct.out_of.value() == choices(everyone.size, question.size)
   }
 

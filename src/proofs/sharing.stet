@@ -89,3 +89,36 @@ proof fn one_more_language(
     one_more_language(others, seats - 1, narrowed, added)
   }
 }
+
+// Narrowing what's common, seat by seat, finds just the listed groups that share a language.
+proof fn narrowing_is_listing(
+  people: [List<Language>],
+  seats: Int,
+  common: [Language],
+  seated: [List<Language>],
+) {
+  require seated.size + seats > 0
+  require every language in common {
+    every member in seated { member.has(language) }
+  }
+
+  require every person in people + seated {
+    every language in person {
+      if every member in seated { member.has(language) } { common.has(language) }
+    }
+  }
+
+  claim sharing_choices(people, seats, common)
+    == groups_of(people, seats, seated).count(group => shares_a_language(group))
+
+  if seats == 0 {
+    prove shares_a_language(seated) == (common.size > 0) by {
+      if common.size > 0 { prove seated[0].has(common[0]) }
+    }
+  } else if people.last() is some(last) {
+    others = people[..people.size - 1]
+    narrowed = common.filter(language => last.has(language))
+    narrowing_is_listing(others, seats, common, seated)
+    narrowing_is_listing(others, seats - 1, narrowed, seated + [last])
+  }
+}
