@@ -1,9 +1,12 @@
 // Counts the groups that can all talk, because some member shares a language with each of the
 // others. Such a member is called a hub here. In a group that shares a language, everyone is one.
+part proofs/merging
+
 import big { Integer }
 import bitset { BitSet }
 import parallel
 import ./counting { GroupSize, groups_by_size }
+import ./groups { can_talk }
 import ./population { Cohort, Headcount, Language }
 import ./sharing
 
@@ -24,16 +27,60 @@ pub fn talking_groups(population: [Cohort], size: GroupSize) -> Integer {
 }
 
 fn links_between(population: [Cohort]) -> Links {
-  var speakers = Map<Language, BitSet>()
-  for at, cohort in population {
-    for language in cohort.languages { speakers.get_or_insert(language, BitSet.new()).add(at) }
+  claim describes(result, population)
+
+  speakers = speakers_by_language(population)
+  population.map(cohort => speakers_of_any(speakers, cohort.languages))
+}
+
+// Returns the positions of the cohorts that speak each language.
+fn speakers_by_language(population: [Cohort]) -> Map<Language, BitSet> {
+  claim every language: Language {
+    every at in 0..population.size {
+      is_listed(result, language, at) == population[at].languages.has(language)
+    }
   }
 
-  population.map(cohort => {
-    var linked = BitSet.new()
-    for language in cohort.languages { linked.add_all(speakers[language]) }
-    linked
-  })
+  var speakers = Map<Language, BitSet>()
+  for at, cohort in population {
+    invariant every language: Language {
+      every other in 0..population.size {
+        is_listed(speakers, language, other)
+          == (other < at and population[other].languages.has(language))
+      }
+    }
+
+    for done, spoken in cohort.languages {
+      invariant every language: Language {
+        every other in 0..population.size {
+          is_listed(speakers, language, other)
+            == ((other < at and population[other].languages.has(language))
+              or (other == at and cohort.languages[..done].has(language)))
+        }
+      }
+
+      speakers.get_or_insert(spoken, BitSet.new()).add(at)
+    }
+  }
+
+  speakers
+}
+
+fn speakers_of_any(speakers: Map<Language, BitSet>, languages: [Language]) -> BitSet {
+  claim every at: Size {
+    result.has(at) == any language in languages { is_listed(speakers, language, at) }
+  }
+
+  var linked = BitSet.new()
+  for done, spoken in languages {
+    invariant every at: Size {
+      linked.has(at) == any language in languages[..done] { is_listed(speakers, language, at) }
+    }
+
+    linked.add_all(speakers[spoken])
+  }
+
+  linked
 }
 
 // Counts the groups of each size up to `largest` that are drawn from `candidates` and `others`, and
@@ -94,11 +141,34 @@ fn groups_first_led_by(links: Links, kinds: [Kind], at: Size, largest: Size) -> 
 
 // Merges the kinds that can talk to just the same ones of these listeners.
 fn merge_alike(links: Links, kinds: [Kind], listeners: BitSet) -> List<Kind> {
+  claim same_people(links, listeners, result, kinds)
+  claim every kind in result {
+    any given in kinds { given.cohort == kind.cohort }
+  }
+
   var merged = Map<List<u64>, Kind>(), heard_by = BitSet.new()
-  for kind in kinds {
+  for at, kind in kinds {
+    invariant every key, found in merged { is_key_of(links, listeners, key, found.cohort) }
+    invariant every _, found in merged {
+      any given in kinds { given.cohort == found.cohort }
+    }
+
+    invariant every cohort: Size {
+      people_like(links, listeners, merged.values(), cohort)
+        == people_like(links, listeners, kinds[..at], cohort)
+    }
+
     heard_by.clear()
     heard_by.add_all(listeners)
     heard_by.retain_all(links[kind.cohort])
+    prove is_key_of(links, listeners, heard_by.key(), kind.cohort) by {
+      key_holds_the_bits(heard_by)
+    }
+
+    prove if merged.get(heard_by.key()) is some(found) {
+      are_alike(links, listeners, found.cohort, kind.cohort)
+    }
+
     merged.get_or_insert(heard_by.key(), Kind { ..kind, people: 0 }).people += kind.people
   }
 
