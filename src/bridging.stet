@@ -1,6 +1,6 @@
 // Counts the groups that can all talk, because some member shares a language with each of the
 // others. Such a member is called a hub here. In a group that shares a language, everyone is one.
-part proofs/merging
+part proofs/links, proofs/merging
 
 import big { Integer }
 import bitset { BitSet }
@@ -100,12 +100,8 @@ fn groups_with_hub(
     return totals
   }
 
-  // Merging leaves the counts as they are, and so does sorting. With the best linked kinds first,
-  // a lingua franca's speakers soon become one kind, which is what makes a large census practical.
-  everyone = cohorts_of(candidates + others)
-  hub_kinds = merge_alike(links, candidates, everyone)
-    .sorted_by(kind => -links[kind.cohort].count_shared(everyone))
-  kinds = hub_kinds + merge_alike(links, others, cohorts_of(hub_kinds))
+  (hub_kinds, other_kinds) = simplified(links, candidates, others)
+  kinds = hub_kinds + other_kinds
   by_first_hub =
     parallel.filled_by(hub_kinds.size, at => groups_first_led_by(links, kinds, at, largest))
   for counts in by_first_hub {
@@ -137,6 +133,30 @@ fn groups_first_led_by(links: Links, kinds: [Kind], at: Size, largest: Size) -> 
   }
 
   counts
+}
+
+// Returns the candidates and the others as fewer kinds. With the best linked kinds first, a lingua
+// franca's speakers soon become one kind, which is what makes a large census practical.
+fn simplified(links: Links, candidates: [Kind], others: [Kind]) -> (List<Kind>, List<Kind>) {
+  spec is_valid = is_mutual(links) and are_known(links, candidates + others)
+  claim if is_valid { are_known(links, result.0 + result.1) }
+  claim if is_valid {
+    every size: Size {
+      hub_count(links, result.0, result.1, size) == hub_count(links, candidates, others, size)
+    }
+  }
+
+  everyone = cohorts_of(candidates + others)
+  hub_kinds = merge_alike(links, candidates, everyone)
+    .sorted_by(kind => -links[kind.cohort].count_shared(everyone))
+  hubs = cohorts_of(hub_kinds)
+  other_kinds = merge_alike(links, others, hubs)
+  proof if is_valid {
+    merging_keeps_count(links, everyone, everyone, candidates, others, hub_kinds, others)
+    merging_keeps_count(links, hubs, everyone, hub_kinds, others, hub_kinds, other_kinds)
+  }
+
+  (hub_kinds, other_kinds)
 }
 
 // Merges the kinds that can talk to just the same ones of these listeners.
