@@ -1,60 +1,76 @@
 // Counts the groups that can all talk, because some member shares a language with each of the
 // others. Such a member is called a hub here. In a group that shares a language, everyone is one.
-part proofs/links, proofs/merging
+part proofs/links, proofs/merging, proofs/hubs, proofs/speakers
 
 import big { Integer }
 import bitset { BitSet }
 import parallel
-import ./counting { GroupSize, groups_by_size }
-import ./groups { can_talk }
-import ./population { Cohort, Headcount, Language }
+import ./counting { GroupSize, choices, groups_by_size }
+import ./groups {
+  can_talk, direct_count, groups_of, has_an_interpreter, interpreted_count, shares_a_language,
+}
+import ./population { Cohort, Headcount, Language, residents }
 import ./sharing
 
 // For each cohort's position, the positions of the cohorts that it shares a language with.
-type Links = List<BitSet>
+type Links { by_cohort: List<BitSet> }
+  // Each cohort can talk among itself, and talking goes both ways.
+  claim every at, linked in @by_cohort {
+    linked.has(at) and every other: Size {
+      if linked.has(other) { other < @by_cohort.size and @by_cohort[other].has(at) }
+    }
+  }
 
 // People who are alike for the question at hand. `cohort` is the position of one that stands for
 // them all.
 data Kind { cohort: Size, people: Headcount }
 
 pub fn talking_groups(population: [Cohort], size: GroupSize) -> Integer {
+  spec everyone = residents(population)
+  claim result.value() == direct_count(everyone, size) + interpreted_count(everyone, size)
+
   // A pair has nobody else to interpret.
+  proof pairs_talk_directly(everyone)
   if size == 2 { return sharing.sharing_groups(population, size) }
 
   speakers = population.filter(cohort => cohort.people > 0 and not cohort.languages.is_empty())
   kinds = List.filled_by(speakers.size, at => Kind { cohort: at, people: speakers[at].people })
-  groups_with_hub(links_between(speakers), kinds, [], size)[size]
+  links = links_between(speakers)
+  proof hubs_are_talking_groups(population, speakers, kinds, links, size)
+  groups_with_hub(links, kinds, [], size)[size]
 }
 
 fn links_between(population: [Cohort]) -> Links {
+  proved require every cohort in population { cohort.languages.size > 0 }
   claim describes(result, population)
 
   speakers = speakers_by_language(population)
-  population.map(cohort => speakers_of_any(speakers, cohort.languages))
+  by_cohort = population.map(cohort => speakers_of_any(speakers, cohort.languages))
+  prove every at, linked in by_cohort {
+    every other: Size {
+      linked.has(other)
+        == (other < population.size
+          and can_talk(population[at].languages, population[other].languages))
+    }
+  }
+
+  Links { by_cohort }
 }
 
 // Returns the positions of the cohorts that speak each language.
 fn speakers_by_language(population: [Cohort]) -> Map<Language, BitSet> {
-  claim every language: Language {
-    every at in 0..population.size {
-      is_listed(result, language, at) == population[at].languages.has(language)
-    }
-  }
+  claim lists_speakers(result, population)
 
   var speakers = Map<Language, BitSet>()
   for at, cohort in population {
-    invariant every language: Language {
-      every other in 0..population.size {
-        is_listed(speakers, language, other)
-          == (other < at and population[other].languages.has(language))
-      }
-    }
+    invariant lists_speakers(speakers, population[..at])
 
+    spec before = speakers
     for done, spoken in cohort.languages {
       invariant every language: Language {
-        every other in 0..population.size {
+        every other: Size {
           is_listed(speakers, language, other)
-            == ((other < at and population[other].languages.has(language))
+            == (is_listed(before, language, other)
               or (other == at and cohort.languages[..done].has(language)))
         }
       }
@@ -93,43 +109,110 @@ fn groups_with_hub(
   others: [Kind],
   largest: Size,
 ) -> List<Integer> {
+  claim result.size == largest + 1
+  claim every size, count in result { count.value() == hub_count(links, candidates, others, size) }
+
   var totals = List.filled(largest + 1, Integer.from_int(0))
-  if candidates.is_empty() { return totals }
+  if candidates.is_empty() {
+    prove every size in 0..=largest { hub_count(links, candidates, others, size) == 0 } by {
+      nobody_leads(links, members(candidates, true) + members(others, false), size, [])
+    }
+
+    return totals
+  }
+
   if largest == 1 {
+    proof alone_is_a_hub(links, members(candidates, true) + members(others, false))
+    prove members(candidates, true).count(member => member.is_candidate)
+      == members(candidates, true).size
+    prove members(others, false).count(member => member.is_candidate) == 0
+    prove hub_count(links, candidates, others, 0) == 0
     totals[1] = Integer.from_int(headcount(candidates))
     return totals
   }
 
   (hub_kinds, other_kinds) = simplified(links, candidates, others)
+  spec merged_others = other_kinds
   kinds = hub_kinds + other_kinds
+  prove kinds[..hub_kinds.size] == hub_kinds and kinds[hub_kinds.size..] == merged_others
   by_first_hub =
     parallel.filled_by(hub_kinds.size, at => groups_first_led_by(links, kinds, at, largest))
-  for counts in by_first_hub {
-    for size, count in counts { totals[size] = totals[size].add(count) }
+  prove every size in 0..=largest { hub_count(links, kinds[..0], kinds[0..], size) == 0 } by {
+    nobody_leads(links, members(kinds[..0], true) + members(kinds[0..], false), size, [])
+  }
+
+  prove every at, counts in by_first_hub { lists_gains(counts, links, kinds, at, largest) }
+  for at, counts in by_first_hub {
+    invariant totals.size == largest + 1
+    invariant every size, total in totals {
+      total.value() == hub_count(links, kinds[..at], kinds[at..], size)
+    }
+
+    add_each(edit totals, counts)
   }
 
   totals
+}
+
+fn add_each(edit totals: List<Integer>, counts: [Integer]) {
+  require totals.size == counts.size
+  claim totals.size == counts.size
+  claim every size, total in totals {
+    total.value() == (old totals)[size].value() + counts[size].value()
+  }
+
+  for size, count in counts { totals[size] = totals[size].add(count) }
 }
 
 // Counts the groups of each size that have a hub of the kind at `at`, and none of an earlier kind.
 // Such a group has one or more people of that kind, and the rest are people that they can talk to.
 // To find the rests that bring an earlier hub, we ask the first question again of a smaller group.
 fn groups_first_led_by(links: Links, kinds: [Kind], at: Size, largest: Size) -> List<Integer> {
+  claim lists_gains(result, links, kinds, at, largest)
+
   hubs = kinds[at]
-  linked = links[hubs.cohort]
+  linked = links.by_cohort[hubs.cohort]
   earlier = kinds[..at].filter(kind => linked.has(kind.cohort))
   later = kinds[at + 1..].filter(kind => linked.has(kind.cohort))
   hub_choices = groups_by_size(hubs.people, largest)
   rests = groups_by_size(headcount(earlier) + headcount(later), largest - 1)
   rests_with_hub = groups_with_hub(links, earlier, later, largest - 1)
 
+  spec listeners = listeners_of(links, kinds, at)
+  prove earlier == kinds[..at].filter(kind => are_linked(links, hubs.cohort, kind.cohort))
+  prove later == kinds[at + 1..].filter(kind => are_linked(links, hubs.cohort, kind.cohort))
+  prove listeners == members(earlier, true) + members(later, false)
+
   var counts = List.filled(largest + 1, Integer.from_int(0))
   for rest_size in 0..largest {
-    new_rests = rests[rest_size].sub(rests_with_hub[rest_size])
-    for hub_count in 1..=largest - rest_size {
-      edit count = counts[hub_count + rest_size]
-      count = count.add(hub_choices[hub_count].mul(new_rests))
+    invariant counts.size == largest + 1
+    invariant every size, count in counts {
+      count.value() == led_groups(links, hubs.people, listeners, size, min(rest_size, size))
     }
+
+    new_rests = rests[rest_size].sub(rests_with_hub[rest_size])
+    prove new_rests.value() == hubless(links, listeners, rest_size, [])
+    for hub_seats in 1..=largest - rest_size {
+      invariant counts.size == largest + 1
+      invariant every size, count in counts {
+        count.value() == led_groups(
+          links,
+          hubs.people,
+          listeners,
+          size,
+          min(if size < hub_seats + rest_size { rest_size + 1 } else { rest_size }, size),
+        )
+      }
+
+      edit count = counts[hub_seats + rest_size]
+      count = count.add(hub_choices[hub_seats].mul(new_rests))
+    }
+  }
+
+  prove every size in 0..=largest {
+    gained_by(links, kinds, at, size) == led_groups(links, hubs.people, listeners, size, size)
+  } by {
+    promote_kind(links, kinds, at, size)
   }
 
   counts
@@ -138,24 +221,17 @@ fn groups_first_led_by(links: Links, kinds: [Kind], at: Size, largest: Size) -> 
 // Returns the candidates and the others as fewer kinds. With the best linked kinds first, a lingua
 // franca's speakers soon become one kind, which is what makes a large census practical.
 fn simplified(links: Links, candidates: [Kind], others: [Kind]) -> (List<Kind>, List<Kind>) {
-  spec is_valid = is_mutual(links) and are_known(links, candidates + others)
-  claim if is_valid { are_known(links, result.0 + result.1) }
-  claim if is_valid {
-    every size: Size {
-      hub_count(links, result.0, result.1, size) == hub_count(links, candidates, others, size)
-    }
+  claim every size: Size {
+    hub_count(links, result.0, result.1, size) == hub_count(links, candidates, others, size)
   }
 
   everyone = cohorts_of(candidates + others)
   hub_kinds = merge_alike(links, candidates, everyone)
-    .sorted_by(kind => -links[kind.cohort].count_shared(everyone))
+    .sorted_by(kind => -links.by_cohort[kind.cohort].count_shared(everyone))
   hubs = cohorts_of(hub_kinds)
   other_kinds = merge_alike(links, others, hubs)
-  proof if is_valid {
-    merging_keeps_count(links, everyone, everyone, candidates, others, hub_kinds, others)
-    merging_keeps_count(links, hubs, everyone, hub_kinds, others, hub_kinds, other_kinds)
-  }
-
+  proof merging_keeps_count(links, everyone, everyone, candidates, others, hub_kinds, others)
+  proof merging_keeps_count(links, hubs, everyone, hub_kinds, others, hub_kinds, other_kinds)
   (hub_kinds, other_kinds)
 }
 
@@ -173,23 +249,28 @@ fn merge_alike(links: Links, kinds: [Kind], listeners: BitSet) -> List<Kind> {
       any given in kinds { given.cohort == found.cohort }
     }
 
-    invariant every cohort: Size {
-      people_like(links, listeners, merged.values(), cohort)
-        == people_like(links, listeners, kinds[..at], cohort)
-    }
+    invariant same_people(links, listeners, merged.values(), kinds[..at])
 
     heard_by.clear()
     heard_by.add_all(listeners)
-    heard_by.retain_all(links[kind.cohort])
+    heard_by.retain_all(links.by_cohort[kind.cohort])
     prove is_key_of(links, listeners, heard_by.key(), kind.cohort) by {
       key_holds_the_bits(heard_by)
     }
 
-    prove if merged.get(heard_by.key()) is some(found) {
-      are_alike(links, listeners, found.cohort, kind.cohort)
-    }
-
+    spec before = merged.values()
+    spec found_at = merged.keys().find(heard_by.key())
     merged.get_or_insert(heard_by.key(), Kind { ..kind, people: 0 }).people += kind.people
+    proof adding_keeps_people(
+      links,
+      listeners,
+      kinds[..at],
+      kind,
+      before,
+      found_at,
+      merged.values(),
+    )
+    prove kinds[..at + 1] == kinds[..at] + [kind]
   }
 
   merged.values()

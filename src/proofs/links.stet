@@ -3,17 +3,32 @@ part of bridging
 
 spec fn are_linked(links: Links, a: Size, b: Size) -> Bool {
   opaque
-  a < links.size and links[a].has(b)
+  a == b or (a < links.by_cohort.size and links.by_cohort[a].has(b))
+}
+
+proof fn links_are_mutual(links: Links) {
+  claim every a: Size {
+    every b: Size { are_linked(links, a, b) == are_linked(links, b, a) }
+  }
 }
 
 spec fn is_listed(speakers: Map<Language, BitSet>, language: Language, at: Size) -> Bool {
   speakers.get(language) is some(listed) and listed.has(at)
 }
 
+spec fn lists_speakers(speakers: Map<Language, BitSet>, population: [Cohort]) -> Bool {
+  every language: Language {
+    every at: Size {
+      is_listed(speakers, language, at)
+        == (at < population.size and population[at].languages.has(language))
+    }
+  }
+}
+
 // Two cohorts are linked just if they share a language.
 spec fn describes(links: Links, population: [Cohort]) -> Bool {
-  links.size == population.size and every a in 0..links.size {
-    every b in 0..links.size {
+  links.by_cohort.size == population.size and every a in 0..population.size {
+    every b in 0..population.size {
       are_linked(links, a, b) == can_talk(population[a].languages, population[b].languages)
     }
   }
@@ -37,6 +52,38 @@ spec fn people_like(links: Links, listeners: BitSet, kinds: [Kind], cohort: Size
 spec fn same_people(links: Links, listeners: BitSet, a: [Kind], b: [Kind]) -> Bool {
   every cohort: Size {
     people_like(links, listeners, a, cohort) == people_like(links, listeners, b, cohort)
+  }
+}
+
+// A kind either goes at the end, or has its people added to one that's alike.
+proof fn adding_keeps_people(
+  links: Links,
+  listeners: BitSet,
+  done: [Kind],
+  kind: Kind,
+  before: [Kind],
+  found_at: Size?,
+  after: [Kind],
+) {
+  require same_people(links, listeners, before, done)
+  require if found_at is some(at) {
+    at < before.size
+      and after.size == before.size
+      and are_alike(links, listeners, before[at].cohort, kind.cohort)
+      and after == before.with_item_at(at, after[at])
+      and after[at].cohort == before[at].cohort
+      and after[at].people == before[at].people + kind.people
+  } else {
+    after == before + [kind]
+  }
+
+  claim same_people(links, listeners, after, done + [kind])
+
+  if found_at is some(at) {
+    prove every cohort: Size {
+      are_alike(links, listeners, before[at].cohort, cohort)
+        == are_alike(links, listeners, kind.cohort, cohort)
+    }
   }
 }
 

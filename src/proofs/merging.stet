@@ -47,18 +47,6 @@ spec fn hub_count(links: Links, candidates: [Kind], others: [Kind], size: Int) -
   hub_seatings(links, members(candidates, true) + members(others, false), size, [])
 }
 
-// Talking goes both ways, and each cohort can talk among itself.
-spec fn is_mutual(links: Links) -> Bool {
-  every a in 0..links.size {
-    are_linked(links, a, a)
-      and every b in 0..links.size { are_linked(links, a, b) == are_linked(links, b, a) }
-  }
-}
-
-spec fn are_known(links: Links, kinds: [Kind]) -> Bool {
-  every kind in kinds { kind.cohort < links.size }
-}
-
 // Neither the order of those who are seated matters, nor how many there are of each.
 proof fn reseat(links: Links, people: [Member], seats: Int, a: [Member], b: [Member]) {
   require every member in a { b.has(member) }, every member in b { a.has(member) }
@@ -104,10 +92,8 @@ proof fn single_out(
 }
 
 // Every member's cohort is in `everyone`, and every candidate's is in `hubs` too.
-spec fn is_within(links: Links, hubs: BitSet, everyone: BitSet, member: Member) -> Bool {
-  member.cohort < links.size
-    and everyone.has(member.cohort)
-    and (hubs.has(member.cohort) or not member.is_candidate)
+spec fn is_within(hubs: BitSet, everyone: BitSet, member: Member) -> Bool {
+  everyone.has(member.cohort) and (hubs.has(member.cohort) or not member.is_candidate)
 }
 
 // For a candidate it matters whom they can talk to, and for anyone else, only which hubs.
@@ -126,8 +112,8 @@ proof fn stand_in(
   a: Member,
   b: Member,
 ) {
-  require is_mutual(links), can_stand_in(links, hubs, everyone, a, b)
-  require every member in people + seated + [a, b] { is_within(links, hubs, everyone, member) }
+  require can_stand_in(links, hubs, everyone, a, b)
+  require every member in people + seated + [a, b] { is_within(hubs, everyone, member) }
   claim hub_seatings(links, people, seats, seated + [a])
     == hub_seatings(links, people, seats, seated + [b])
 
@@ -151,9 +137,11 @@ proof fn keeps_hub(
   a: Member,
   b: Member,
 ) {
-  require is_mutual(links), can_stand_in(links, hubs, everyone, a, b)
-  require every member in rest + [a, b] { is_within(links, hubs, everyone, member) }
+  require can_stand_in(links, hubs, everyone, a, b)
+  require every member in rest + [a, b] { is_within(hubs, everyone, member) }
   claim if has_hub(links, rest + [a]) { has_hub(links, rest + [b]) }
+
+  links_are_mutual(links)
 }
 
 // Two crowds have the same count if their people can stand in for each other, one for one.
@@ -166,8 +154,7 @@ proof fn replace_crowd(
   seats: Int,
   seated: [Member],
 ) {
-  require is_mutual(links)
-  require every member in a + b + seated { is_within(links, hubs, everyone, member) }
+  require every member in a + b + seated { is_within(hubs, everyone, member) }
   require every role: Member {
     a.count(member => can_stand_in(links, hubs, everyone, member, role))
       == b.count(member => can_stand_in(links, hubs, everyone, member, role))
@@ -221,8 +208,8 @@ proof fn count_stand_ins(
   }
 }
 
-spec fn are_within(links: Links, cohorts: BitSet, kinds: [Kind]) -> Bool {
-  every kind in kinds { kind.cohort < links.size and cohorts.has(kind.cohort) }
+spec fn are_within(cohorts: BitSet, kinds: [Kind]) -> Bool {
+  every kind in kinds { cohorts.has(kind.cohort) }
 }
 
 proof fn merging_keeps_count(
@@ -234,10 +221,9 @@ proof fn merging_keeps_count(
   new_candidates: [Kind],
   new_others: [Kind],
 ) {
-  require is_mutual(links)
-  require are_within(links, hubs, candidates), are_within(links, hubs, new_candidates)
-  require are_within(links, everyone, candidates), are_within(links, everyone, new_candidates)
-  require are_within(links, everyone, others), are_within(links, everyone, new_others)
+  require are_within(hubs, candidates), are_within(hubs, new_candidates)
+  require are_within(everyone, candidates), are_within(everyone, new_candidates)
+  require are_within(everyone, others), are_within(everyone, new_others)
   require same_people(links, everyone, new_candidates, candidates)
   require same_people(links, hubs, new_others, others)
   claim every size: Size {
