@@ -29,6 +29,9 @@ pub fn talking_groups(population: [Cohort], size: GroupSize) -> Integer {
   spec everyone = residents(population)
   claim result.value() == direct_count(everyone, size) + interpreted_count(everyone, size)
 
+  // An interpreter never makes it harder to talk, and no group is counted twice.
+  claim direct_count(everyone, size) <= result.value() <= choices(everyone.size, size)
+
   // A pair has nobody else to interpret.
   proof pairs_talk_directly(everyone)
   if size == 2 { return sharing.sharing_groups(population, size) }

@@ -1,8 +1,19 @@
 // An exact chance, and the ways to write one.
 import big { Integer }
 
-pub data Chance { cases: Integer, out_of: Integer }
+pub type Chance { pub readonly cases: Integer, pub readonly out_of: Integer }
   where out_of.sign() > 0, cases.sign() >= 0, cases.compare(out_of) <= 0
+
+// The only way for other modules to make a Chance, so each has to prove that it's from 0 to 1.
+pub fn Chance.new(take cases: Integer, take out_of: Integer) -> Chance {
+  proved require 0 <= cases.value() <= out_of.value(), out_of.value() > 0
+
+  Chance { cases, out_of }
+}
+
+pub spec fn Chance.is_exactly(self, cases: Int, out_of: Int) -> Bool {
+  @cases.value() == cases and @out_of.value() == out_of
+}
 
 type Percent = Decimal(4)
 

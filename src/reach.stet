@@ -19,6 +19,7 @@ pub spec fn reach_of(population: [Cohort], languages: [Language]) -> Int {
 
 pub fn people_reached(population: [Cohort], languages: [Language]) -> Headcount {
   claim result == reach_of(population, languages)
+  claim result <= population.sum(cohort => cohort.people)
 
   headcount(population.filter(cohort => languages.any(language => cohort.languages.has(language))))
 }

@@ -16,16 +16,13 @@ TooFewPeople is Shown {
 
 pub fn chances(district: District, question: Question) -> Text {
   people = headcount(district.population)
-  Chances { direct, either_way } = talk.chances(district.population, question)
+  Chances { direct, interpreted, either_way } = talk.chances(district.population, question)
     else fail TooFewPeople { people, needed: question.size }
 
   var rows: List<List<Text>> = [["Can all talk", "Chance", "Groups", "Exactly"]]
   rows.push(chance_row("directly", direct))
-  if either_way is some(talking) {
-    bridged = Chance { ..talking, cases: talking.cases.sub(direct.cases) }
-    rows.push(chance_row("only through an interpreter", bridged))
-    rows.push(chance_row("either way", talking))
-  }
+  if interpreted is some(odds) { rows.push(chance_row("only through an interpreter", odds)) }
+  if either_way is some(odds) { rows.push(chance_row("either way", odds)) }
 
   groups = if people == question.size { "group" } else { "groups" }
   title = "{heading(district)}, {count_text(direct.out_of)} possible {groups} of {question.size}"
@@ -96,7 +93,7 @@ pub fn best_languages(district: District, names: [Text]) -> Text {
     if reached <= most_reached { continue }
 
     most_reached = reached
-    share = Chance { cases: Integer.from_int(reached), out_of: Integer.from_int(people) }
+    share = Chance(Integer.from_int(reached), Integer.from_int(people))
     listed = chosen.sorted().map(language => names[language]).join(" + ")
     rows.push(["{chosen.size}", reached.with_commas(), share.percent(), listed])
   }
