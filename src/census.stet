@@ -1,4 +1,6 @@
 // Reads a census from CSV, with a row for each district and combination of languages.
+part proofs/census
+
 import csv
 import unicode
 import ./population { Cohort, Headcount, Language, people_with }
@@ -8,6 +10,18 @@ pub data District { name: Text, population: List<Cohort> }
 // Languages are in the order of their names, so that no answer depends on the order of the rows.
 // Districts are in the order of the file. The people of all of them add up to an Int.
 pub type Census { pub readonly languages: List<Text>, pub readonly districts: List<District> }
+  claim are_different(@districts)
+
+pub spec fn same_name(a: Text, b: Text) -> Bool { unicode.name_key(a) == unicode.name_key(b) }
+
+// No district is listed twice, however it's spelled.
+pub spec fn are_different(districts: [District]) -> Bool {
+  every later in 0..districts.size {
+    every earlier in 0..later {
+      not same_name(districts[earlier].name, districts[later].name)
+    }
+  }
+}
 
 pub type Problem =
   | not_utf8
@@ -40,8 +54,36 @@ InvalidCensus is Shown {
   }
 }
 
-// One row of the file, with its names as they were written.
-data Row { district: Text, languages: List<Text>, people: Headcount }
+// One row of the file, with its names as they were written. Rows are grouped by `district_key`.
+type Row { district: Text, district_key: Text, languages: List<Text>, people: Headcount }
+  claim unicode.name_key(@district) returns _ and @district_key == unicode.name_key(@district)
+  claim has_no_repeats(@languages)
+
+spec fn has_no_repeats(names: [Text]) -> Bool {
+  every later in 0..names.size {
+    every earlier in 0..later { not same_name(names[earlier], names[later]) }
+  }
+}
+
+// The positions among `names` of the languages that the row lists, in ascending order.
+spec fn combination(row: Row, names: [Text]) -> [Language] {
+  range_list(0, names.size)
+    .filter(id => names.get(id) is some(name) and mentions(row.languages, name))
+}
+
+// The people of the rows that list exactly this combination.
+spec fn people_listed(rows: [Row], names: [Text], languages: [Language]) -> Int {
+  rows.sum(row => if combination(row, names) == languages { row.people } else { 0 })
+}
+
+spec fn rows_of(district: District, rows: [Row]) -> [Row] {
+  key = unicode.name_key(district.name)
+  rows.filter(row => row.district_key == key)
+}
+
+spec fn mentions(names: [Text], wanted: Text) -> Bool {
+  any name in names { same_name(name, wanted) }
+}
 
 const columns: List<Text> = ["district", "languages", "people"]
 const language_separators = ascii_set("+;")
@@ -53,19 +95,50 @@ pub fn parse(bytes: [u8]) -> Census {
     fail InvalidCensus { line, problem: :not_csv(kind) }
   }
 
-  languages = language_names(rows)
-  var ids = Map<Text, Language>()
-  for id, name in languages { ids[unicode.name_key(name)] = id }
+  tabulate(rows)
+}
 
+// Adds up the rows by district and combination of languages.
+fn tabulate(rows: [Row]) -> Census {
+  // Every name in the rows is in the census, once.
+  claim has_no_repeats(result.languages)
+  claim every row in rows {
+    (any district in result.districts { same_name(district.name, row.district) })
+      and every name in row.languages { mentions(result.languages, name) }
+  }
+
+  // A district has, for each combination, just the people of the rows that name both.
+  claim every district in result.districts {
+    every languages: List<Language> {
+      people_with(district.population, languages)
+        == people_listed(rows_of(district, rows), result.languages, languages)
+    }
+  }
+
+  // Nobody is lost or counted twice.
+  claim result.districts.sum(district => district.population.sum(cohort => cohort.people))
+    == rows.sum(row => row.people)
+
+  languages = language_names(rows)
+  ids = language_ids(languages)
+  by_district = rows.group_by(row => row.district_key)
+  proof sum_by_groups(rows, row => row.district_key, by_district, row => row.people)
+
+  groups = by_district.values()
   var districts = List<District>()
-  for _, district_rows in rows.group_by(row => unicode.name_key(row.district)) {
+  for at, district_rows in groups {
+    invariant districts.size == at
+    invariant every done, district in districts { is_made_of(district, groups[done], languages) }
+
     cohorts = district_rows.map(row => row.cohort(ids))
+    proof cohorts_are_rows(district_rows, languages, ids, cohorts)
     districts.push(District {
       name: district_rows[0].district,
       population: population.merged(cohorts),
     })
   }
 
+  proof groups_are_districts(rows, by_district, languages, districts)
   Census { languages, districts }
 }
 
@@ -98,6 +171,7 @@ fn parse_row(reader: csv.Reader) -> Row {
   district = cell(reader, "district")
   if district.is_empty() { fail Problem.blank_district }
   Row {
+    district_key: unicode.name_key(district),
     district,
     languages: parse_languages(cell(reader, "languages")),
     people: parse_people(cell(reader, "people")),
@@ -110,10 +184,14 @@ fn cell(reader: csv.Reader, column: Str) -> Text {
 
 // An empty cell is for people who speak no language, such as infants.
 fn parse_languages(text: Str) -> List<Text> {
+  claim if succeeds { has_no_repeats(result) }
+
   if text.is_empty() { return [] }
 
   var names = List<Text>(), seen = Set<Text>()
   for part in text.split_in(language_separators) {
+    invariant has_no_repeats(names), every name in names { seen.has(unicode.name_key(name)) }
+
     name = unicode.trim(part)
     if name.is_empty() { fail Problem.blank_language }
     if not seen.add(unicode.name_key(name)) { fail Problem.repeated_language(name) }
@@ -130,16 +208,46 @@ fn parse_people(text: Str) -> Headcount {
 
 // Returns the first spelling of each language, in order of name.
 fn language_names(rows: [Row]) -> List<Text> {
+  claim has_no_repeats(result)
+  claim every row in rows {
+    every name in row.languages { mentions(result, name) }
+  }
+
   var spellings = Map<Text, Text>()
-  for row in rows {
-    for name in row.languages { _ = spellings.get_or_insert(unicode.name_key(name), name) }
+  for at, row in rows {
+    invariant every key, spelling in spellings { key == unicode.name_key(spelling) }
+    invariant every done in rows[..at] {
+      every name in done.languages { spellings.has(unicode.name_key(name)) }
+    }
+
+    for position, name in row.languages {
+      invariant every key, spelling in spellings { key == unicode.name_key(spelling) }
+      invariant every done in rows[..at] {
+        every seen in done.languages { spellings.has(unicode.name_key(seen)) }
+      }
+
+      invariant every seen in row.languages[..position] { spellings.has(unicode.name_key(seen)) }
+
+      _ = spellings.get_or_insert(unicode.name_key(name), name)
+    }
   }
 
   spellings.entry_list().sorted_by(entry => entry.key[..]).map(entry => entry.value)
 }
 
+fn language_ids(names: [Text]) -> Map<Text, Language> {
+  claim are_ids_of(result, names)
+
+  var ids = Map<Text, Language>()
+  for id, name in names { ids[unicode.name_key(name)] = id }
+  ids
+}
+
 // The languages are sorted, so that a combination is the same however it was written.
 fn Row.cohort(self, ids: Map<Text, Language>) -> Cohort {
+  claim result.people == @people
+  claim lists_ids(result.languages, @languages, ids)
+
   languages = @languages.map(name => ids[unicode.name_key(name)])
   Cohort { languages: languages.sorted(), people: @people }
 }

@@ -48,6 +48,8 @@ pub fn merged(population: [Cohort]) -> List<Cohort> {
     people_with(result, languages) == people_with(population, languages)
   }
 
+  claim result.sum(cohort => cohort.people) == population.sum(cohort => cohort.people)
+
   var people_by_languages = Map<List<Language>, Headcount>()
   for cohort in population {
     people_by_languages.get_or_insert(cohort.languages, 0) += cohort.people
