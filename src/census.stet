@@ -261,6 +261,16 @@ UnknownDistrict is Shown {
 // Returns the districts with these names, or all of them if there are no names. One that's named
 // twice is returned once, or pooling would pair its people with themselves.
 pub fn Census.select(self, names: [Text]) -> List<District> {
+  claim succeeds == every name in names {
+    any district in @districts { same_name(district.name, name) }
+  }
+
+  claim if succeeds {
+    result == @districts.filter(district => names.is_empty() or mentions(names, district.name))
+  }
+
+  claim if succeeds { are_different(result) }
+
   if names.is_empty() { return @districts }
 
   known = Set.of(@districts.map(district => unicode.name_key(district.name)))
@@ -274,10 +284,15 @@ pub fn Census.select(self, names: [Text]) -> List<District> {
 
 // Returns the districts as one, which keeps its name if there's only one.
 pub fn combined(districts: [District]) -> District {
+  // A district that was pooled with itself would have its people paired with themselves.
+  proved require are_different(districts)
   claim every languages: List<Language> {
     people_with(result.population, languages)
       == districts.sum(district => people_with(district.population, languages))
   }
+
+  claim result.population.sum(cohort => cohort.people)
+    == districts.sum(district => district.population.sum(cohort => cohort.people))
 
   if districts is [district] { return district }
   District {

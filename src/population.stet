@@ -65,6 +65,9 @@ pub fn pooled(populations: [List<Cohort>]) -> List<Cohort> {
     people_with(result, languages) == populations.sum(part => people_with(part, languages))
   }
 
+  claim result.sum(cohort => cohort.people)
+    == populations.sum(part => part.sum(cohort => cohort.people))
+
   var everyone = List<Cohort>()
   for part in populations { everyone.extend(part) }
   merged(everyone)

@@ -38,6 +38,8 @@ data Standing { name: Text, people: Int, chances: Chances? }
 
 // Lists the districts from the likeliest to talk, and then all of them pooled.
 pub fn comparison(districts: [District], question: Question) -> Text {
+  proved require census.are_different(districts)
+
   var standings = districts.map(district => standing(district, question))
   standings.sort_with((a, b) => ranks_above(a, b))
   if districts.size > 1 {
