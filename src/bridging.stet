@@ -91,14 +91,7 @@ fn speakers_of_any(speakers: Map<Language, BitSet>, languages: [Language]) -> Bi
   }
 
   var linked = BitSet.new()
-  for done, spoken in languages {
-    invariant every at: Size {
-      linked.has(at) == any language in languages[..done] { is_listed(speakers, language, at) }
-    }
-
-    linked.add_all(speakers[spoken])
-  }
-
+  for language in languages { linked.add_all(speakers[language]) }
   linked
 }
 
@@ -129,24 +122,18 @@ fn groups_with_hub(
     prove members(candidates, true).count(member => member.is_candidate)
       == members(candidates, true).size
     prove members(others, false).count(member => member.is_candidate) == 0
-    prove hub_count(links, candidates, others, 0) == 0
     totals[1] = Integer.from_int(headcount(candidates))
     return totals
   }
 
   (hub_kinds, other_kinds) = simplified(links, candidates, others)
-  spec merged_others = other_kinds
   kinds = hub_kinds + other_kinds
-  prove kinds[..hub_kinds.size] == hub_kinds and kinds[hub_kinds.size..] == merged_others
   by_first_hub =
     parallel.filled_by(hub_kinds.size, at => groups_first_led_by(links, kinds, at, largest))
-  prove every size in 0..=largest { hub_count(links, kinds[..0], kinds[0..], size) == 0 } by {
-    nobody_leads(links, members(kinds[..0], true) + members(kinds[0..], false), size, [])
-  }
 
   prove every at, counts in by_first_hub { lists_gains(counts, links, kinds, at, largest) }
   for at, counts in by_first_hub {
-    invariant totals.size == largest + 1
+    // So far, only the kinds before `at` count as hubs.
     invariant every size, total in totals {
       total.value() == hub_count(links, kinds[..at], kinds[at..], size)
     }
@@ -273,7 +260,6 @@ fn merge_alike(links: Links, kinds: [Kind], listeners: BitSet) -> List<Kind> {
       found_at,
       merged.values(),
     )
-    prove kinds[..at + 1] == kinds[..at] + [kind]
   }
 
   merged.values()

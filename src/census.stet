@@ -128,6 +128,8 @@ fn tabulate(rows: [Row]) -> Census {
   var districts = List<District>()
   for at, district_rows in groups {
     invariant districts.size == at
+
+    // Each district so far has just the people of its own rows.
     invariant every done, district in districts { is_made_of(district, groups[done], languages) }
 
     cohorts = district_rows.map(row => row.cohort(ids))

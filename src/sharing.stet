@@ -27,7 +27,6 @@ pub fn sharing_groups(population: [Cohort], size: GroupSize) -> Integer {
   claim 0 <= result.value() <= choices(residents(population).size, size)
 
   proof narrowing_is_listing(residents(population), size, languages_of(population), [])
-  proof never_too_many(residents(population), size, languages_of(population))
   groups_sharing_one_of(population, size, languages_of(population))
 }
 

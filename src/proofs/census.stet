@@ -106,14 +106,4 @@ proof fn groups_are_districts(
         == people_listed(rows_of(district, rows), names, languages)
     }
   }
-
-  prove every at, district in districts { unicode.name_key(district.name) == entries[at].key }
-  prove every at, district in districts { rows_of(district, rows) == entries[at].value }
-  prove every row in rows {
-    any district in districts { same_name(district.name, row.district) }
-  } by {
-    if entries.find_where(entry => entry.key == row.district_key) is some(at) {
-      prove same_name(districts[at].name, row.district)
-    }
-  }
 }

@@ -15,10 +15,7 @@ proof fn nobody_leads(links: Links, people: [Member], seats: Int, seated: [Membe
 proof fn alone_is_a_hub(links: Links, people: [Member]) {
   claim hub_seatings(links, people, 1, []) == people.count(member => member.is_candidate)
 
-  if people.last() is some(last) {
-    prove has_hub(links, [last]) == last.is_candidate
-    alone_is_a_hub(links, people[..people.size - 1])
-  }
+  if people.last() is some(last) { alone_is_a_hub(links, people[..people.size - 1]) }
 }
 
 spec fn within_earshot(links: Links, hub: Size, people: [Member]) -> [Member] {
@@ -62,20 +59,8 @@ proof fn promote_seated(links: Links, hub: Size, people: [Member], seats: Int, s
       0
     }
 
-  promoted = Member { cohort: hub, is_candidate: true }
-  plain = Member { cohort: hub, is_candidate: false }
-  if seats == 0 {
-    links_are_mutual(links)
-    if every member in seated { are_linked(links, hub, member.cohort) } {
-      prove has_hub(links, [promoted] + seated)
-      prove has_hub(links, [plain] + seated) == has_hub(links, seated)
-    } else {
-      prove has_hub(links, [promoted] + seated) == has_hub(links, [plain] + seated)
-    }
-  } else if people.last() is some(last) {
+  if seats != 0 and people.last() is some(last) {
     others = people[..people.size - 1]
-    prove [promoted] + seated + [last] == [promoted] + (seated + [last])
-    prove [plain] + seated + [last] == [plain] + (seated + [last])
     promote_seated(links, hub, others, seats, seated)
     promote_seated(links, hub, others, seats - 1, seated + [last])
   }
@@ -136,9 +121,6 @@ proof fn promote_cohort(
     promote_cohort(links, hub, count - 1, before, after, seats - 1)
     single_out_copy(links, before, promoted, count, after, seats)
     single_out_copy(links, before, plain, count, after, seats)
-    prove led_groups(links, count - 1, listeners, seats - 1, seats)
-      == led_groups(links, count - 1, listeners, seats - 1, seats - 1)
-        + hubless(links, listeners, seats - 1, [])
   }
 }
 
@@ -160,7 +142,6 @@ proof fn single_out_copy(
     == hub_seatings(links, others, seats, [person])
       + hub_seatings(links, others, seats - 1, [person])
 
-  prove everyone == before + copies(person, count - 1) + [person] + after
   single_out(links, before + copies(person, count - 1), person, after, seats, [])
   single_out(links, before + copies(person, count - 1), person, after, seats, [person])
   reseat(links, others, seats - 1, [person] + [person], [person])
@@ -195,13 +176,9 @@ proof fn promote_kind(links: Links, kinds: [Kind], at: Int, size: Int) {
   before = members(kinds[..at], true)
   after = members(kinds[at + 1..], false)
   members_join([hub], kinds[at + 1..], false)
-  prove kinds[at..] == [hub] + kinds[at + 1..]
   prove members(kinds[..at], true) + members(kinds[at..], false)
     == before + copies(Member { cohort: hub.cohort, is_candidate: false }, hub.people) + after
-  prove members(kinds[..at + 1], true)
-    == before + copies(Member { cohort: hub.cohort, is_candidate: true }, hub.people)
   members_within_earshot(links, hub.cohort, kinds[..at], true)
   members_within_earshot(links, hub.cohort, kinds[at + 1..], false)
-  prove listeners_of(links, kinds, at) == within_earshot(links, hub.cohort, before + after)
   promote_cohort(links, hub.cohort, hub.people, before, after, size)
 }

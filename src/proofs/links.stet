@@ -78,13 +78,6 @@ proof fn adding_keeps_people(
   }
 
   claim same_people(links, listeners, after, done + [kind])
-
-  if found_at is some(at) {
-    prove every cohort: Size {
-      are_alike(links, listeners, before[at].cohort, cohort)
-        == are_alike(links, listeners, kind.cohort, cohort)
-    }
-  }
 }
 
 spec fn has_bit(key: [u64], bit: Size) -> Bool {

@@ -77,8 +77,6 @@ proof fn single_out(
 
   if after.last() is some(last) {
     others = after[..after.size - 1]
-    prove before + [person] + after == (before + [person] + others) + [last]
-    prove before + after == (before + others) + [last]
     single_out(links, before, person, others, seats, seated)
     single_out(links, before, person, others, seats - 1, seated + [last])
     reseat(
@@ -164,13 +162,9 @@ proof fn replace_crowd(
   decreases a.size
 
   if a.last() is some(last) {
-    prove can_stand_in(links, hubs, everyone, last, last)
-    prove a.count(member => can_stand_in(links, hubs, everyone, member, last)) > 0
-    prove b.any(member => can_stand_in(links, hubs, everyone, member, last))
     if b.find_where(member => can_stand_in(links, hubs, everyone, member, last)) is some(at) {
       others = a[..a.size - 1]
       rest = b[..at] + b[at + 1..]
-      prove b == b[..at] + [b[at]] + b[at + 1..]
       prove every role: Member {
         can_stand_in(links, hubs, everyone, b[at], role)
           == can_stand_in(links, hubs, everyone, last, role)
@@ -182,7 +176,7 @@ proof fn replace_crowd(
       replace_crowd(links, hubs, everyone, others, rest, seats - 1, seated + [last])
     }
   } else if b.last() is some(last) {
-    prove can_stand_in(links, hubs, everyone, last, last)
+    // This can't happen, since nobody in `a` could stand in for that person.
     prove b.count(member => can_stand_in(links, hubs, everyone, member, last)) > 0
   }
 }

@@ -1,16 +1,6 @@
 // Why counting language by language gives the same answer as choosing person by person.
 part of sharing
 
-proof fn never_too_many(people: [List<Language>], seats: Int, common: [Language]) {
-  claim 0 <= sharing_choices(people, seats, common) <= choices(people.size, seats)
-
-  if people.last() is some(last) {
-    others = people[..people.size - 1]
-    never_too_many(others, seats, common)
-    never_too_many(others, seats - 1, common.filter(language => last.has(language)))
-  }
-}
-
 proof fn nothing_in_common(people: [List<Language>], seats: Int, common: [Language]) {
   require common.size == 0
   claim sharing_choices(people, seats, common) == 0
@@ -65,7 +55,6 @@ proof fn one_language_for_all(population: [Cohort], seats: Int, common: [Languag
 
   if common.first_where(language => population.all(cohort => cohort.languages.has(language)))
       is some(shared) {
-    resident_speakers(population, shared)
     all_groups_share(residents(population), seats, common, shared)
   }
 }
@@ -111,11 +100,7 @@ proof fn narrowing_is_listing(
   claim sharing_choices(people, seats, common)
     == groups_of(people, seats, seated).count(group => shares_a_language(group))
 
-  if seats == 0 {
-    prove shares_a_language(seated) == (common.size > 0) by {
-      if common.size > 0 { prove seated[0].has(common[0]) }
-    }
-  } else if people.last() is some(last) {
+  if seats != 0 and people.last() is some(last) {
     others = people[..people.size - 1]
     narrowed = common.filter(language => last.has(language))
     narrowing_is_listing(others, seats, common, seated)

@@ -17,20 +17,6 @@ spec fn speaking_hub_count(people: [List<Language>], seats: Int, seated: [List<L
 proof fn hub_is_either_way(group: [List<Language>]) {
   require group.size >= 2
   claim has_speaking_hub(group) == (shares_a_language(group) or has_an_interpreter(group))
-
-  if shares_a_language(group) {
-    prove every member in group { can_talk(group[0], member) }
-  }
-
-  prove every at in 0..group.size {
-    if every other in 0..group.size { other == at or can_talk(group[at], group[other]) } {
-      has_speaking_hub(group)
-    }
-  } by {
-    prove can_talk(group[at], group[if at == 0 { 1 } else { 0 }])
-    prove can_talk(group[at], group[at])
-    prove every member in group { can_talk(group[at], member) }
-  }
 }
 
 proof fn hubs_are_either_way(people: [List<Language>], size: Int) {
@@ -123,13 +109,6 @@ proof fn links_are_languages(
     == speaking_hub_count(people, seats, seated)
 
   if seats == 0 {
-    prove every a in 0..seated.size {
-      every b in 0..seated.size {
-        are_linked(links, listed_seated[a].cohort, listed_seated[b].cohort)
-          == can_talk(seated[a], seated[b])
-      }
-    }
-
     prove has_hub(links, listed_seated) == has_speaking_hub(seated)
   } else if people.size > 0 {
     last = people.size - 1
