@@ -43,6 +43,8 @@ test "all the people have to fit in an Int" {
   full = header + "North,French,{Int.max_value()}\n"
   expect refusal(full) == "accepted"
   expect parse(full + "South,German,1\n") fails InvalidCensus { line: 3, problem: :too_many_people }
+  expect refusal(full + "South,German,1\n")
+    == "line 3: the census has more than 9,223,372,036,854,775,807 people"
   expect parse(header + "North,French,9223372036854775808\n") fails InvalidCensus {
     line: 2,
     problem: :too_many_people,

@@ -33,3 +33,11 @@ test "$(grep -c '^D[0-9]' out)" = 600
 
 "$PROGRAM" reach - < census.csv > out
 expect_line '^ +3 +372,000,000 +34.4444% +L1 \+ L10 \+ Link$'
+
+# An answer that can't be written is reported, and never passes for a success.
+if [ -w /dev/full ]; then
+  status=0
+  "$PROGRAM" reach census.csv > /dev/full 2> out || status=$?
+  expect_line '^shared-language: output was lost: '
+  test "$status" = 3
+fi
