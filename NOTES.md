@@ -17,7 +17,7 @@
 ## Other rules
 - People who speak no language are residents. They can be chosen, and then the group can't talk.
 - Names of districts, languages and columns match whatever their case, the spaces around them, or how an accent was typed. The first spelling in the file is the one that's shown.
-- Columns may be in any order, and other columns are ignored.
+- Columns may be in any order, and other columns are ignored. Two columns with the same name are refused.
 - A count is digits alone. A blank, suppressed, negative or fractional count is refused, and so is a census of more than 2^63 - 1 people.
 - A row with a blank district, a blank language beside a `+`, or the same language twice is refused, and so is a census with no rows.
 - A district that's named twice on the command line is used once.

@@ -69,19 +69,36 @@ and `compare`. These times are for `chance` on four cores, with made-up counts.
 | all 1,023 of 10 languages | 3 in 0.4 s, 4 in 84 s | 100 in under 0.1 s |
 
 ## What's proved
-For any counts, once they've been read:
-- The direct chance is exact. It's the number of groups of different people who share a language, out
-  of all such groups of that size, as if each had been listed. So a group that shares two languages
-  is counted once, and nobody is paired with themselves.
-- Combined districts have, for each combination of languages, just the people that the districts
-  have between them.
+For any rows, once their cells have been read:
+- Each row's people end up once, in the district and the combination that the row names, whatever the
+  order of the rows, or of the languages in a cell. No district or language is listed twice.
+- The districts selected are just those named, or all of them if none is. A selection is refused if
+  and only if a name is unknown.
+- No district is pooled twice. Combined districts have, for each combination of languages, just the
+  people that the districts have between them.
+- All three chances are exact, for every group size. Each is what you'd get by listing every group of
+  different people and counting those that share a language, those that share none but have an
+  interpreter, or both kinds. So a group with two shared languages or two interpreters is counted
+  once, and nobody is paired with themselves. src/groups.stet has the definitions.
+- Every chance and share is from 0 to 1, so "only through an interpreter" is never negative. That's
+  checked at run time too.
 - No set of languages of the same size, or a smaller one, reaches more people than the one chosen,
   and the number that it reaches is right.
 
-## What's only tested
-- The count of groups that can talk through an interpreter. It's compared with a model that tries
-  every group in small towns, and with formulas for a billion people.
-- Reading the census, selecting and ranking districts, and which set sizes `reach` lists.
-- Rounding, reducing fractions and printing.
+The proofs begin at a row's district, list of languages and count, and end at the numbers and
+languages that are handed over for printing. They're about calls that return, so they don't rule out
+a crash, or a run that takes too long. They rely on Stet's libraries, and take two names to be the
+same if `unicode.name_key` says so.
 
-Every chance is also checked at run time to be from 0 to 1.
+## What's only tested
+- Reading the CSV, splitting a cell into languages, reading a count, and refusing a bad census.
+- That names match whatever their case, spacing or way of typing an accent, and which spelling is
+  shown.
+- That each command passes your options and districts to the proved steps, and prints their answers
+  under the right labels and names.
+- The ranking in `compare`, which set `reach` picks in a tie, and which set sizes it lists.
+- Rounding, reducing fractions, messages and exit codes.
+
+Besides examples, the tests draw small censuses with mixed spellings and column orders, run each
+command on them, and compare every printed cell with a model that lists every group. A script runs
+the built program on a billion people.
