@@ -258,3 +258,35 @@ test "one bad row anywhere stops every command" (seed: u32) with scenarios {
     }
   })
 }
+
+test "a language is the same in Turkish capitals, or with a mark that can't be seen"
+    with scenarios {
+  (first, second) = each(
+    ("Kırmançça", "KIRMANÇÇA"),
+    ("Zazaki", "ZAZAKİ"),
+    ("Swiss German", "Swiss\u{a0}German"),
+    ("Swiss German", "Swiss  German"),
+    ("Hebrew", "Hebrew\u{200f}"),
+  )
+  input = "district,languages,people\nNorth,{first},2\nNorth,{second},2\n"
+  with_census(() => {
+    expect run_command("chance - --direct", input: input) == printed("""
+      North: 4 people, 6 possible groups of 2
+
+      Can all talk     Chance  Groups  Exactly
+      directly      100.0000%       6  1/1
+      """)
+  })
+}
+
+test "a district that's named isn't missing the rows that have it in capitals" with scenarios {
+  input = "district,languages,people\nİzmir,Turkish,2\nİZMİR,Kurdish,2\n"
+  with_census(() => {
+    expect run_command("chance - --direct -d İzmir", input: input) == printed("""
+      İzmir: 4 people, 6 possible groups of 2
+
+      Can all talk    Chance  Groups  Exactly
+      directly      33.3333%       2  1/3
+      """)
+  })
+}
