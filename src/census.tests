@@ -1,3 +1,5 @@
+import random
+
 const header = "district,languages,people\n"
 
 // Returns the message for a census that's refused.
@@ -85,4 +87,80 @@ test "districts are selected by name, and each only once" {
   expect combined(census.select(["east", "North", "NORTH "]))
     == District { name: "2 districts combined", population: [Cohort { languages: [0], people: 5 }] }
   expect census.select(["North", "West"]) fails UnknownDistrict { name: "West" }
+}
+
+// Says whether the two are taken for one name, and checks that every use of a name agrees.
+fn are_one_name(a: Str, b: Str) -> Bool {
+  census = parse(header + "{a},{a},1\n{b},{b},1\n")
+  is_one = census.languages.size == 1
+  expect (census.districts.size == 1) == is_one
+  expect (census.select(["{b}"]) == census.districts) == is_one
+  expect (refusal(header + "North,{a}+{b},1\n") != "accepted") == is_one
+  is_one
+}
+
+// Each list has the ways to write one piece of a name. I is the capital of i in most languages, but
+// in Turkish it's the capital of ı, and that of i is İ.
+const pieces: List<List<Text>> = [
+  ["i", "I", "ı", "İ", "I\u{307}", "i\u{307}"],
+  ["í", "Í", "i\u{301}"],
+  ["e", "E"],
+  ["é", "É", "e\u{301}", "E\u{301}"],
+  ["z", "Z"],
+  ["ż", "Ż", "z\u{307}"],
+  ["ß", "ss", "SS"],
+  ["σ", "ς", "Σ"],
+  ["a b", "A  B", "a\u{a0}b", "a\tb", "a\u{3000}b", "a \u{200b} b"],
+  ["ab", "AB"],
+]
+
+const unseen: List<Text> = [
+  "",
+  "",
+  "\u{200b}",
+  "\u{200c}",
+  "\u{200e}",
+  "\u{200f}",
+  "\u{ad}",
+  "\u{feff}",
+]
+
+fn spell(edit rng: random.Rng, name: [Int]) -> Text {
+  var text = " ".repeat(rng.below(2))
+  for piece in name {
+    text += unseen[rng.below(unseen.size)] + pieces[piece][rng.below(pieces[piece].size)]
+  }
+
+  text + " ".repeat(rng.below(2)) + unseen[rng.below(unseen.size)]
+}
+
+test "two names are one if they read the same, and two if they don't" (seed: u32) {
+  var rng = random.new(seed)
+  name = List.filled_by(rng.between(1, 4), _ => rng.below(pieces.size))
+  first = spell(edit rng, name)
+  expect are_one_name(first, spell(edit rng, name))
+
+  var other = copy name
+  other[rng.below(name.size)] = rng.below(pieces.size)
+  expect are_one_name(first, spell(edit rng, other)) == (other == name)
+}
+
+test "a name is the same in either case, in every alphabet" {
+  set_time_limit(120s)
+  for code in u32(0)..0x20000 {
+    letter = Char.of(code) else continue
+    if not unicode.is_upper(letter) and not unicode.is_lower(letter) { continue }
+
+    name = "a{letter}a"
+    for spelling in [unicode.upper(name), unicode.lower(name), unicode.nfd(name)] {
+      expect are_one_name(name, spelling)
+    }
+  }
+}
+
+test "a name with nothing to see is blank" {
+  blank = each(unseen) + each("", " ", "\u{a0}") + each(unseen)
+  expect parse(header + "North,{blank},1\n").languages.is_empty()
+  expect refusal(header + "North,French+{blank},1\n") == "line 2: a language's name is blank"
+  expect refusal(header + "{blank},French,1\n") == "line 2: the district is blank"
 }
