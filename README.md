@@ -88,7 +88,7 @@ For any rows, once their cells have been read:
 The proofs begin at a row's district, list of languages and count, and end at the numbers and
 languages that are handed over for printing. They're about calls that return, so they don't rule out
 a crash, or a run that takes too long. They rely on Stet's libraries, and take two names to be the
-same if `unicode.name_key` says so.
+same if `name_key` in src/naming.stet says so.
 
 ## What's only tested
 - Reading the CSV, splitting a cell into languages, reading a count, and refusing a bad census.

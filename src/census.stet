@@ -3,6 +3,7 @@ part proofs/census
 
 import csv
 import unicode
+import ./naming { is_blank, name_key }
 import ./population { Cohort, Headcount, Language, people_with }
 
 pub data District { name: Text, population: List<Cohort> }
@@ -12,7 +13,7 @@ pub data District { name: Text, population: List<Cohort> }
 pub type Census { pub readonly languages: List<Text>, pub readonly districts: List<District> }
   claim are_different(@districts)
 
-pub spec fn same_name(a: Text, b: Text) -> Bool { unicode.name_key(a) == unicode.name_key(b) }
+pub spec fn same_name(a: Text, b: Text) -> Bool { name_key(a) == name_key(b) }
 
 // No district is listed twice, however it's spelled.
 pub spec fn are_different(districts: [District]) -> Bool {
@@ -56,7 +57,7 @@ InvalidCensus is Shown {
 
 // One row of the file, with its names as they were written. Rows are grouped by `district_key`.
 type Row { district: Text, district_key: Text, languages: List<Text>, people: Headcount }
-  claim unicode.name_key(@district) returns _ and @district_key == unicode.name_key(@district)
+  claim name_key(@district) returns _ and @district_key == name_key(@district)
   claim has_no_repeats(@languages)
 
 spec fn has_no_repeats(names: [Text]) -> Bool {
@@ -77,7 +78,7 @@ spec fn people_listed(rows: [Row], names: [Text], languages: [Language]) -> Int 
 }
 
 spec fn rows_of(district: District, rows: [Row]) -> [Row] {
-  key = unicode.name_key(district.name)
+  key = name_key(district.name)
   rows.filter(row => row.district_key == key)
 }
 
@@ -152,7 +153,7 @@ fn first_line_not_utf8(bytes: [u8]) -> Int {
 
 fn parse_rows(text: Str) -> List<Row> {
   var reader = csv.named_reader(text, ',')
-  reader.rename_columns(name => unicode.name_key(name))
+  reader.rename_columns(name => name_key(name))
   if columns.first_where(name => not reader.names.has(name)) is some(name) {
     fail InvalidCensus { line: reader.line, problem: :missing_column(name) }
   }
@@ -171,9 +172,9 @@ fn parse_rows(text: Str) -> List<Row> {
 
 fn parse_row(reader: csv.Reader) -> Row {
   district = cell(reader, "district")
-  if district.is_empty() { fail Problem.blank_district }
+  if is_blank(district) { fail Problem.blank_district }
   Row {
-    district_key: unicode.name_key(district),
+    district_key: name_key(district),
     district,
     languages: parse_languages(cell(reader, "languages")),
     people: parse_people(cell(reader, "people")),
@@ -188,15 +189,15 @@ fn cell(reader: csv.Reader, column: Str) -> Text {
 fn parse_languages(text: Str) -> List<Text> {
   claim if succeeds { has_no_repeats(result) }
 
-  if text.is_empty() { return [] }
+  if is_blank(text) { return [] }
 
   var names = List<Text>(), seen = Set<Text>()
   for part in text.split_in(language_separators) {
-    invariant has_no_repeats(names), every name in names { seen.has(unicode.name_key(name)) }
+    invariant has_no_repeats(names), every name in names { seen.has(name_key(name)) }
 
     name = unicode.trim(part)
-    if name.is_empty() { fail Problem.blank_language }
-    if not seen.add(unicode.name_key(name)) { fail Problem.repeated_language(name) }
+    if is_blank(name) { fail Problem.blank_language }
+    if not seen.add(name_key(name)) { fail Problem.repeated_language(name) }
     names.push(name)
   }
 
@@ -217,20 +218,20 @@ fn language_names(rows: [Row]) -> List<Text> {
 
   var spellings = Map<Text, Text>()
   for at, row in rows {
-    invariant every key, spelling in spellings { key == unicode.name_key(spelling) }
+    invariant every key, spelling in spellings { key == name_key(spelling) }
     invariant every done in rows[..at] {
-      every name in done.languages { spellings.has(unicode.name_key(name)) }
+      every name in done.languages { spellings.has(name_key(name)) }
     }
 
     for position, name in row.languages {
-      invariant every key, spelling in spellings { key == unicode.name_key(spelling) }
+      invariant every key, spelling in spellings { key == name_key(spelling) }
       invariant every done in rows[..at] {
-        every seen in done.languages { spellings.has(unicode.name_key(seen)) }
+        every seen in done.languages { spellings.has(name_key(seen)) }
       }
 
-      invariant every seen in row.languages[..position] { spellings.has(unicode.name_key(seen)) }
+      invariant every seen in row.languages[..position] { spellings.has(name_key(seen)) }
 
-      _ = spellings.get_or_insert(unicode.name_key(name), name)
+      _ = spellings.get_or_insert(name_key(name), name)
     }
   }
 
@@ -241,7 +242,7 @@ fn language_ids(names: [Text]) -> Map<Text, Language> {
   claim are_ids_of(result, names)
 
   var ids = Map<Text, Language>()
-  for id, name in names { ids[unicode.name_key(name)] = id }
+  for id, name in names { ids[name_key(name)] = id }
   ids
 }
 
@@ -250,7 +251,7 @@ fn Row.cohort(self, ids: Map<Text, Language>) -> Cohort {
   claim result.people == @people
   claim lists_ids(result.languages, @languages, ids)
 
-  languages = @languages.map(name => ids[unicode.name_key(name)])
+  languages = @languages.map(name => ids[name_key(name)])
   Cohort { languages: languages.sorted(), people: @people }
 }
 
@@ -275,13 +276,13 @@ pub fn Census.select(self, names: [Text]) -> List<District> {
 
   if names.is_empty() { return @districts }
 
-  known = Set.of(@districts.map(district => unicode.name_key(district.name)))
-  if names.first_where(name => not known.has(unicode.name_key(name))) is some(name) {
+  known = Set.of(@districts.map(district => name_key(district.name)))
+  if names.first_where(name => not known.has(name_key(name))) is some(name) {
     fail UnknownDistrict { name }
   }
 
-  wanted = Set.of(names.map(name => unicode.name_key(name)))
-  @districts.filter(district => wanted.has(unicode.name_key(district.name)))
+  wanted = Set.of(names.map(name => name_key(name)))
+  @districts.filter(district => wanted.has(name_key(district.name)))
 }
 
 // Returns the districts as one, which keeps its name if there's only one.

@@ -103,7 +103,7 @@ fn are_one_name(a: Str, b: Str) -> Bool {
 // in Turkish it's the capital of ı, and that of i is İ.
 const pieces: List<List<Text>> = [
   ["i", "I", "ı", "İ", "I\u{307}", "i\u{307}"],
-  ["í", "Í", "i\u{301}"],
+  ["í", "Í", "i\u{301}", "ı\u{301}"],
   ["e", "E"],
   ["é", "É", "e\u{301}", "E\u{301}"],
   ["z", "Z"],
@@ -163,4 +163,8 @@ test "a name with nothing to see is blank" {
   expect parse(header + "North,{blank},1\n").languages.is_empty()
   expect refusal(header + "North,French+{blank},1\n") == "line 2: a language's name is blank"
   expect refusal(header + "{blank},French,1\n") == "line 2: the district is blank"
+}
+
+test "an accented letter is sorted with its plain one, and not after Z" {
+  expect parse(header + "North,Zulu+Éwé+Fon+Dendi,1\n").languages == ["Dendi", "Éwé", "Fon", "Zulu"]
 }

@@ -3,14 +3,14 @@ part of census
 
 // Each id is the position of a language with that key.
 spec fn are_ids_of(ids: Map<Text, Language>, names: [Text]) -> Bool {
-  every key, id in ids { 0 <= id < names.size and unicode.name_key(names[id]) == key }
+  every key, id in ids { 0 <= id < names.size and name_key(names[id]) == key }
 }
 
 // The list is the ids of these names, sorted.
 spec fn lists_ids(list: [Language], names: [Text], ids: Map<Text, Language>) -> Bool {
   opaque
-  (every name in names { ids.has(unicode.name_key(name)) })
-    and is_permutation(list, names.map(name => ids.get(unicode.name_key(name)) else 0))
+  (every name in names { ids.has(name_key(name)) })
+    and is_permutation(list, names.map(name => ids.get(name_key(name)) else 0))
     and list.is_sorted()
 }
 
@@ -25,7 +25,7 @@ proof fn ids_are_combination(row: Row, names: [Text], ids: Map<Text, Language>, 
   require has_no_repeats(names), are_ids_of(ids, names), lists_ids(list, row.languages, ids)
   claim list == combination(row, names)
 
-  unsorted = row.languages.map(name => ids.get(unicode.name_key(name)) else 0)
+  unsorted = row.languages.map(name => ids.get(name_key(name)) else 0)
   wanted = combination(row, names)
   prove every at, id in unsorted {
     0 <= id < names.size and same_name(names[id], row.languages[at])

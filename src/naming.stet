@@ -1,0 +1,19 @@
+// Decides when two names of a district, a language or a column are the same.
+import unicode
+
+// Two names are the same if they have the same key. That leaves out their case, their spacing, how
+// an accent was typed, and characters that can't be seen. A blank name's key is empty.
+pub fn name_key(name: Str) -> Text {
+  var visible = ""
+  for char in name.chars {
+    if not unicode.is_default_ignorable(char) { visible.push_char(char) }
+  }
+
+  folded = unicode.nfd(unicode.name_key(unicode.words(visible).join(" ")))
+
+  // I is the capital of i, but in Turkish it's that of ı, and İ is that of i. A name doesn't say
+  // which rule it follows, so all four are one letter.
+  folded.replace("ı", "i").replace("i\u{307}", "i")
+}
+
+pub fn is_blank(name: Str) -> Bool { name_key(name).is_empty() }
