@@ -290,3 +290,16 @@ test "a district that's named isn't missing the rows that have it in capitals" w
       """)
   })
 }
+
+test "a row between two ditto marks isn't left out of the answer" with scenarios {
+  input = """
+    district,languages,people,source
+    North,French,2,survey
+    North,French,3,"
+    North,German,5,"
+    """
+  with_census(() => {
+    expect run_command("chance -", input: input)
+      == refused(1, "line 3: a quote runs on to another line, and may be hiding a row")
+  })
+}
