@@ -168,3 +168,25 @@ test "a name with nothing to see is blank" {
 test "an accented letter is sorted with its plain one, and not after Z" {
   expect parse(header + "North,Zulu+Éwé+Fon+Dendi,1\n").languages == ["Dendi", "Éwé", "Fon", "Zulu"]
 }
+
+test "stray quotes never make a census lose people" (seed: u32) {
+  var rng = random.new(seed), columns = [0, 1, 2, 3]
+  rng.shuffle(edit columns)
+  var lines: List<List<Text>> = [["district", "languages", "people", "note"]]
+  for row in 0..5 { lines.push(["North", "French", "{1 << row}", "survey"]) }
+
+  for _ in 0..rng.between(1, 4) {
+    edit cell = lines[rng.below(lines.size)][rng.below(4)]
+    cell = ["\"", "\"{cell}", "{cell}\""][rng.below(3)]
+  }
+
+  text = lines.map(cells => columns.map(column => cells[column]).join(",")).join("\n")
+  census = parse(text) catch _ { return }
+  expect population.headcount(combined(census.districts).population) == 31
+}
+
+test "a cell may be wrapped over several lines" {
+  census =
+    parse("district,languages,people,\"source,\nif known\"\n\"Upper\nNorth\",French,2,\"a,\nb\"\n")
+  expect census.select(["Upper North"])[0].population == [Cohort { languages: [0], people: 2 }]
+}
