@@ -20,6 +20,7 @@
 - Columns may be in any order, and other columns are ignored. Two columns with the same name are refused.
 - A count is digits alone. A blank, suppressed, negative or fractional count is refused, and so is a census of more than 2^63 - 1 people.
 - A row with a blank district, a blank language beside a `+`, or the same language twice is refused, and so is a census with no rows.
+- A quoted cell may run over several lines, unless its row's cells also hold enough commas for another row. That's refused, since two ditto marks would hide a row in just that way. So is a file in which both the header and a row run over several lines.
 - A district that's named twice on the command line is used once.
 - Percentages have four places, and halves round up. Only the impossible is shown as 0%, and only the certain as 100%. Others that would round to those are `<0.0001%` and `>99.9999%`.
 - `compare` ranks by the exact chance of talking either way, then directly, and then keeps the file's order. A district with too few people for a group is last, with `n/a`, and its people are still pooled.

@@ -27,6 +27,7 @@ pub spec fn are_different(districts: [District]) -> Bool {
 pub type Problem =
   | not_utf8
   | not_csv(csv.ErrorKind)
+  | hidden_row
   | missing_column(Text)
   | no_rows
   | blank_district
@@ -42,6 +43,7 @@ InvalidCensus is Shown {
     reason = match @problem {
       :not_utf8 => "the text isn't UTF-8"
       :not_csv(kind) => "{kind.message()}"
+      :hidden_row => "a quote runs on to another line, and may be hiding a row"
       :missing_column(name) => "the header has no column called \"{name}\""
       :no_rows => "there are no rows after the header"
       :blank_district => "the district is blank"
@@ -153,6 +155,11 @@ fn first_line_not_utf8(bytes: [u8]) -> Int {
 
 fn parse_rows(text: Str) -> List<Row> {
   var reader = csv.named_reader(text, ',')
+  if may_hide_a_row(reader.names) {
+    fail InvalidCensus { line: reader.line, problem: :hidden_row }
+  }
+
+  is_header_wrapped = is_wrapped(reader.names)
   reader.rename_columns(name => name_key(name))
   if columns.first_where(name => not reader.names.has(name)) is some(name) {
     fail InvalidCensus { line: reader.line, problem: :missing_column(name) }
@@ -160,6 +167,11 @@ fn parse_rows(text: Str) -> List<Row> {
 
   var rows = List<Row>(), total = 0
   while reader.next() {
+    // Stray quotes may have widened a wrapped header, and then it doesn't say how long a row is.
+    if may_hide_a_row(reader.row) or (is_header_wrapped and is_wrapped(reader.row)) {
+      fail InvalidCensus { line: reader.line, problem: :hidden_row }
+    }
+
     row = parse_row(reader) catch problem { fail InvalidCensus { line: reader.line, problem } }
     total = total.checked_add(row.people)
       else fail InvalidCensus { line: reader.line, problem: :too_many_people }
@@ -169,6 +181,14 @@ fn parse_rows(text: Str) -> List<Row> {
   if rows.is_empty() { fail InvalidCensus { line: reader.line, problem: :no_rows } }
   rows
 }
+
+// Two stray quotes, such as ditto marks, make one cell of all that's between them. If that joins
+// two rows, the cells hold a line break and a whole row's commas.
+fn may_hide_a_row(cells: [Text]) -> Bool {
+  is_wrapped(cells) and cells.sum(text => text.count(",")) >= cells.size - 1
+}
+
+fn is_wrapped(cells: [Text]) -> Bool { cells.any(text => text.has('\n')) }
 
 fn parse_row(reader: csv.Reader) -> Row {
   district = cell(reader, "district")

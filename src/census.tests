@@ -175,7 +175,7 @@ test "stray quotes never make a census lose people" (seed: u32) {
   var lines: List<List<Text>> = [["district", "languages", "people", "note"]]
   for row in 0..5 { lines.push(["North", "French", "{1 << row}", "survey"]) }
 
-  for _ in 0..rng.between(1, 4) {
+  for _ in 0..rng.below(7) {
     edit cell = lines[rng.below(lines.size)][rng.below(4)]
     cell = ["\"", "\"{cell}", "{cell}\""][rng.below(3)]
   }
@@ -185,8 +185,23 @@ test "stray quotes never make a census lose people" (seed: u32) {
   expect population.headcount(combined(census.districts).population) == 31
 }
 
-test "a cell may be wrapped over several lines" {
-  census =
-    parse("district,languages,people,\"source,\nif known\"\n\"Upper\nNorth\",French,2,\"a,\nb\"\n")
+test "a row isn't lost when stray quotes make the header and the rows equally wide" {
+  text = """
+    people,district,languages,"note
+    1,North,French,survey
+    2,",French,survey
+    4,North,"French,survey
+    8,North,French,survey
+    ",North,French,survey
+    """
+  expect refusal(text) == "line 4: a quote runs on to another line, and may be hiding a row"
+}
+
+test "a heading, or else a row's cells, may be wrapped over several lines" {
+  (heading, row) = each(
+    ("\"source,\nif known\"", "Upper North,French,2,survey"),
+    ("source", "\"Upper\nNorth\",French,2,\"a,\nb\""),
+  )
+  census = parse("district,languages,people,{heading}\n{row}\n")
   expect census.select(["Upper North"])[0].population == [Cohort { languages: [0], people: 2 }]
 }
