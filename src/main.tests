@@ -303,3 +303,15 @@ test "a row between two ditto marks isn't left out of the answer" with scenarios
       == refused(1, "line 3: a quote runs on to another line, and may be hiding a row")
   })
 }
+
+test "columns that aren't used may have the same heading" with scenarios {
+  input = "district,Symbol,languages,people,Symbol\nNorth,r,French,2,E\n"
+  with_census(() => {
+    expect run_command("reach -", input: input) == printed("""
+      North: 2 people
+
+      Languages  Reached      Share  Best set
+              1        2  100.0000%  French
+      """)
+  })
+}
