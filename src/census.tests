@@ -205,3 +205,28 @@ test "a heading, or else a row's cells, may be wrapped over several lines" {
   census = parse("district,languages,people,{heading}\n{row}\n")
   expect census.select(["Upper North"])[0].population == [Cohort { languages: [0], people: 2 }]
 }
+
+test "other columns make no difference, unless one is named like one that's read" (seed: u32) {
+  unused: List<Text> = ["", " ", "note", "Note", "age", "people 2020"]
+  clashing: List<Text> = ["District", "languages", " PEOPLE"]
+  headings = unused + clashing
+  var rng = random.new(seed)
+  added = List.filled_by(rng.below(5), _ => headings[rng.below(headings.size)])
+
+  var cells: List<(Text, Text)> = [("district", "North"), ("languages", "French"), ("people", "2")]
+  for heading in added { cells.push((heading, "7")) }
+  rng.shuffle(edit cells)
+
+  text = cells.map(pair => pair.0).join(",") + "\n" + cells.map(pair => pair.1).join(",")
+  if added.any(heading => clashing.has(heading)) {
+    expect refusal(text) == "line 1: two columns have the same name"
+  } else {
+    expect parse(text) == parse(header + "North,French,2")
+  }
+}
+
+test "a row has to have a cell for each heading" {
+  row = each("North,French,2", "North,French,2,a,b")
+  expect refusal("district,languages,people,note\n{row}\n")
+    == "line 2: a row has a different number of cells than the header"
+}
