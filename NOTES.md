@@ -17,7 +17,7 @@
 ## Other rules
 - People who speak no language are residents. They can be chosen, and then the group can't talk.
 - Names of districts, languages and columns match whatever their case, their spacing, how an accent was typed, or any characters that can't be seen. Since Turkish pairs them differently, i, ı, I and İ are all one letter. The first spelling in the file is the one that's shown.
-- Columns may be in any order, and other columns are ignored. Two columns with the same name are refused.
+- Columns may be in any order, and other columns are ignored. A census that has two columns called district, languages or people is refused.
 - A count is digits alone. A blank, suppressed, negative or fractional count is refused, and so is a census of more than 2^63 - 1 people.
 - A row with a blank district, a blank language beside a `+`, or the same language twice is refused, and so is a census with no rows.
 - A quoted cell may run over several lines, unless its row's cells also hold enough commas for another row. That's refused, since two ditto marks would hide a row in just that way. So is a file in which both the header and a row run over several lines.

@@ -88,7 +88,6 @@ spec fn mentions(names: [Text], wanted: Text) -> Bool {
   any name in names { same_name(name, wanted) }
 }
 
-const columns: List<Text> = ["district", "languages", "people"]
 const language_separators = ascii_set("+;")
 
 pub fn parse(bytes: [u8]) -> Census {
@@ -154,25 +153,18 @@ fn first_line_not_utf8(bytes: [u8]) -> Int {
 }
 
 fn parse_rows(text: Str) -> List<Row> {
-  var reader = csv.named_reader(text, ',')
-  if may_hide_a_row(reader.names) {
-    fail InvalidCensus { line: reader.line, problem: :hidden_row }
-  }
-
-  is_header_wrapped = is_wrapped(reader.names)
-  reader.rename_columns(name => name_key(name))
-  if columns.first_where(name => not reader.names.has(name)) is some(name) {
-    fail InvalidCensus { line: reader.line, problem: :missing_column(name) }
+  var reader = csv.reader(text, ',')
+  _ = reader.next()  // An empty file has a header with no cells.
+  header = parse_header(reader.row) catch problem {
+    fail InvalidCensus { line: reader.line, problem }
   }
 
   var rows = List<Row>(), total = 0
   while reader.next() {
-    // Stray quotes may have widened a wrapped header, and then it doesn't say how long a row is.
-    if may_hide_a_row(reader.row) or (is_header_wrapped and is_wrapped(reader.row)) {
-      fail InvalidCensus { line: reader.line, problem: :hidden_row }
+    row = parse_row(reader.row, header) catch problem {
+      fail InvalidCensus { line: reader.line, problem }
     }
 
-    row = parse_row(reader) catch problem { fail InvalidCensus { line: reader.line, problem } }
     total = total.checked_add(row.people)
       else fail InvalidCensus { line: reader.line, problem: :too_many_people }
     rows.push(row)
@@ -182,6 +174,42 @@ fn parse_rows(text: Str) -> List<Row> {
   rows
 }
 
+// The positions of the three columns that are read, and the number of columns in all.
+data Header { district: Size, languages: Size, people: Size, width: Size, is_wrapped: Bool }
+
+fn parse_header(cells: [Text]) -> Header {
+  if may_hide_a_row(cells) { fail Problem.hidden_row }
+  Header {
+    district: find_column(cells, "district"),
+    languages: find_column(cells, "languages"),
+    people: find_column(cells, "people"),
+    width: cells.size,
+    is_wrapped: is_wrapped(cells),
+  }
+}
+
+fn find_column(headings: [Text], name: Text) -> Size {
+  keys = headings.map(heading => name_key(heading))
+  if keys.count(key => key == name) > 1 { fail Problem.not_csv(:duplicate_column) }
+  keys.find(name) else fail Problem.missing_column(name)
+}
+
+fn parse_row(cells: [Text], header: Header) -> Row {
+  if cells.size != header.width { fail Problem.not_csv(:wrong_cell_count) }
+
+  // Stray quotes may have widened a wrapped header, and then it doesn't say how long a row is.
+  if may_hide_a_row(cells) or (header.is_wrapped and is_wrapped(cells)) { fail Problem.hidden_row }
+
+  district = unicode.trim(cells[header.district])
+  if is_blank(district) { fail Problem.blank_district }
+  Row {
+    district_key: name_key(district),
+    district,
+    languages: parse_languages(cells[header.languages]),
+    people: parse_people(unicode.trim(cells[header.people])),
+  }
+}
+
 // Two stray quotes, such as ditto marks, make one cell of all that's between them. If that joins
 // two rows, the cells hold a line break and a whole row's commas.
 fn may_hide_a_row(cells: [Text]) -> Bool {
@@ -189,21 +217,6 @@ fn may_hide_a_row(cells: [Text]) -> Bool {
 }
 
 fn is_wrapped(cells: [Text]) -> Bool { cells.any(text => text.has('\n')) }
-
-fn parse_row(reader: csv.Reader) -> Row {
-  district = cell(reader, "district")
-  if is_blank(district) { fail Problem.blank_district }
-  Row {
-    district_key: name_key(district),
-    district,
-    languages: parse_languages(cell(reader, "languages")),
-    people: parse_people(cell(reader, "people")),
-  }
-}
-
-fn cell(reader: csv.Reader, column: Str) -> Text {
-  unicode.trim(reader.get(column) else panic("the header was checked"))
-}
 
 // An empty cell is for people who speak no language, such as infants.
 fn parse_languages(text: Str) -> List<Text> {
