@@ -3,8 +3,11 @@
 ## Open questions about the spec
 - **Who is the interpreter?** We take it to be a member of the group, who shares at least one language with each of the others. An outsider doesn't count, and nor does a chain of two interpreters. So a pair can only talk directly.
 - **How small is a small group?** We accept 2 to 100 people, and refuse any other size.
-- **May a combination appear twice in a district?** We add its rows up, since a table that's split by age or by mother tongue repeats combinations. So a row of totals has to be left out of the file, or its people are counted again.
+- **May a combination appear twice in a district?** We add its rows up, since a table that's split by age or by mother tongue repeats combinations. So a row of totals has to be left out of the file, or its people are counted again, with no warning. The alternative is to refuse a district called Total, or a repeated combination.
 - **Whom does a set of languages reach?** We take it to be everyone who speaks at least one of them.
+- **Should a name that looks like a mistake be refused?** We take any text for a language, with no warning. So people listed under `None` or `Not stated` can talk to each other, `"French, German"` and `French/German` are each one language, and `Francais` isn't `Français`, nor `K'iche'` `K’iche’`. Real names have commas and slashes too, so the alternative is a list of the allowed languages.
+- **Should a file have to show that it's whole?** One that's cut short after a row, or inside its last count, is read as a smaller census. The alternative is to ask for the total population, and check it.
+- **How large a census does the interpreter count have to handle?** It's always exact, so with 15,000 combinations a group of 4 takes over five minutes (README.md has more times). The alternative is an estimate, which the spec's "exact" seems to rule out, or a search for a faster way to count.
 
 ## Rules that must always hold
 1. Every chance is exact: it's the number of groups that can talk, out of all the groups that could be chosen, however large the census is.

@@ -16,6 +16,8 @@ district who speak **exactly** that combination, so each person is in one row. L
     Southgate,,100
 
 Join languages with `+` or `;`. An empty cell is for people who speak none, such as infants.
+Anything else is taken for the name of one language, even `None` or `"French, German"`, so spell
+each language just one way. Case and spacing don't matter, but accents and punctuation do.
 
 ## Commands
 Each one uses every district, or just those that you name, as in `-d Lakeside -d Hillside`.
@@ -65,8 +67,12 @@ and `compare`. These times are for `chance` on four cores, with made-up counts.
 |-|-|-|
 | 300, of up to three of 40 languages | 10 in 0.2 s, 100 in 17 s | 100 in 0.1 s |
 | 2,000, of up to three of 120 languages | 3 in 0.2 s, 5 in 8 s | 100 in 0.4 s |
+| 15,000, of up to three of 120 languages | 3 in 40 s, 4 in over 5 minutes | 100 in 4 s |
 | all 127 of 7 languages | 5 in 0.5 s, 6 in 4 s | 100 in under 0.1 s |
 | all 1,023 of 10 languages | 3 in 0.4 s, 4 in 84 s | 100 in under 0.1 s |
+
+Even the direct chance is slow if many people each speak a different 20 or more of the same
+languages. For 24 people who each lack one of 24 languages, it takes 20 s.
 
 ## What's proved
 For any rows, once their cells have been read:
@@ -92,8 +98,9 @@ same if `name_key` in src/naming.stet says so.
 
 ## What's only tested
 - Reading the CSV, splitting a cell into languages, reading a count, and refusing a bad census.
-- That names match whatever their case, spacing or way of typing an accent, and which spelling is
-  shown.
+- That names match whatever their case, spacing, invisible characters or way of typing an accent,
+  and which spelling is shown.
+- The number of people that's printed for a district, which `reach` also divides by for its shares.
 - That each command passes your options and districts to the proved steps, and prints their answers
   under the right labels and names.
 - The ranking in `compare`, which set `reach` picks in a tie, and which set sizes it lists.
