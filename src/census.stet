@@ -315,6 +315,12 @@ pub fn Census.select(self, names: [Text]) -> List<District> {
   }
 
   wanted = Set.of(names.map(name => name_key(name)))
+
+  // Looking up a key is the same as comparing with each name. Without this, the proof is slow.
+  prove every district in @districts {
+    wanted.has(name_key(district.name)) == mentions(names, district.name)
+  }
+
   @districts.filter(district => wanted.has(name_key(district.name)))
 }
 
