@@ -33,10 +33,7 @@ proof fn ids_are_combination(row: Row, names: [Text], ids: Map<Text, Language>, 
 
   prove unsorted.all_distinct(id => id)
   prove list.all_distinct(id => id)
-  prove every id in unsorted { wanted.has(id) } by {
-    prove mentions(row.languages, names[id])
-    in_combination(row, names, id)
-  }
+  prove every id in unsorted { wanted.has(id) } by { in_combination(row, names, id) }
 
   prove every id in wanted { unsorted.has(id) }
   prove every later in 0..wanted.size {

@@ -179,6 +179,8 @@ proof fn promote_kind(links: Links, kinds: [Kind], at: Int, size: Int) {
   prove members(kinds[..at], true) + members(kinds[at..], false)
     == before + copies(Member { cohort: hub.cohort, is_candidate: false }, hub.people) + after
   members_within_earshot(links, hub.cohort, kinds[..at], true)
+
+  // The later kinds are narrowed to the hub's listeners just as the earlier ones are.
   members_within_earshot(links, hub.cohort, kinds[at + 1..], false)
   promote_cohort(links, hub.cohort, hub.people, before, after, size)
 }
