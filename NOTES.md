@@ -1,13 +1,7 @@
 # Notes
 
 ## Open questions about the spec
-- **Who is the interpreter?** We take it to be a member of the group, who shares at least one language with each of the others. An outsider doesn't count, and nor does a chain of two interpreters. So a pair can only talk directly.
-- **How small is a small group?** We accept 2 to 100 people, and refuse any other size.
-- **May a combination appear twice in a district?** We add its rows up, since a table that's split by age or by mother tongue repeats combinations. So a row of totals has to be left out of the file, or its people are counted again, with no warning. The alternative is to refuse a district called Total, or a repeated combination.
-- **Whom does a set of languages reach?** We take it to be everyone who speaks at least one of them.
-- **Should a name that looks like a mistake be refused?** We take any text for a language, with no warning. So people listed under `None` or `Not stated` can talk to each other, `"French, German"` and `French/German` are each one language, and `Francais` isn't `Français`, nor `K'iche'` `K’iche’`. Real names have commas and slashes too, so the alternative is a list of the allowed languages.
-- **Should a file have to show that it's whole?** One that's cut short after a row, or inside its last count, is read as a smaller census. The alternative is to ask for the total population, and check it.
-- **How large a census does the interpreter count have to handle?** It's always exact, so with 15,000 combinations a group of 4 takes over five minutes (README.md has more times). The alternative is an estimate, which the spec's "exact" seems to rule out, or a search for a faster way to count.
+None.
 
 ## Rules that must always hold
 1. Every chance is exact: it's the number of groups that can talk, out of all the groups that could be chosen, however large the census is.
@@ -18,6 +12,16 @@
 6. A census that can't be understood is refused, and never gives an answer from part of its rows.
 
 ## Other rules
+The owner has decided these:
+- The interpreter is a member of the group, who shares at least one language with each of the others. An outsider doesn't count, and nor does a chain of two interpreters. So a pair can only talk directly.
+- A group has 2 to 100 people, and any other size is refused.
+- Rows that repeat a district and a combination add up, as in a table that's split by age.
+- A set of languages reaches whoever speaks at least one of them.
+- There's no list of allowed languages. So `Francais` isn't `Français`, nor `K'iche'` `K’iche’`.
+- The user doesn't give the total population. So a file that's cut short after a row, or inside its last count, is read as a smaller census.
+- The interpreter count is exact, and never an estimate. Its present speed is accepted, so long as README.md gives the times.
+
+These are our own choices:
 - People who speak no language are residents. They can be chosen, and then the group can't talk.
 - Names of districts, languages and columns match whatever their case, their spacing, how an accent was typed, or any characters that can't be seen. Since Turkish pairs them differently, i, ı, I and İ are all one letter. The first spelling in the file is the one that's shown.
 - Columns may be in any order, and other columns are ignored. A census that has two columns called district, languages or people is refused.
