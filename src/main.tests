@@ -315,3 +315,28 @@ test "columns that aren't used may have the same heading" with scenarios {
       """)
   })
 }
+
+// Every command has to refuse these rows, whether or not `-d` picks out the district.
+fn expect_refused(rows: Str, district: Str, message: Str) {
+  input = "district,languages,people\n{rows}"
+  with_census(() => {
+    for command in ["chance", "compare", "reach"] {
+      for options in ["", "-d {district}"] {
+        expect run_command("{command} - {options}", input: input) == refused(1, message)
+      }
+    }
+  })
+}
+
+test "a row of totals isn't counted as more people" with scenarios {
+  expect_refused(
+    "North,French,6\nSouth,German,4\nGrand Total,,10\n",
+    "North",
+    "line 4: \"Grand Total\" looks like a total, so leave the row out",
+  )
+  expect_refused(
+    "North,French,6\nSouth,TOTAL:,4\nSouth,German,4\n",
+    "North",
+    "line 3: \"TOTAL:\" looks like a total, so leave the row out",
+  )
+}
