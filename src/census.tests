@@ -230,3 +230,87 @@ test "a row has to have a cell for each heading" {
   expect refusal("district,languages,people,note\n{row}\n")
     == "line 2: a row has a different number of cells than the header"
 }
+
+// Writes the same name with any case, spacing, invisible characters and way of typing an accent.
+fn retype(edit rng: random.Rng, name: Str) -> Text {
+  spaces = [" ", "  ", "\u{a0}", "\t"]
+  var text = " ".repeat(rng.below(2))
+  for char in name.chars {
+    ways: List<Text> = [unicode.lower("{char}"), unicode.upper("{char}"), unicode.nfd("{char}")]
+    text += if char == ' ' { spaces[rng.below(spaces.size)] } else { ways[rng.below(ways.size)] }
+    text += unseen[rng.below(unseen.size)]
+  }
+
+  text + " ".repeat(rng.below(2))
+}
+
+// The row may have no people, and may list the language beside others. Its note is never read.
+fn draw_row(edit rng: random.Rng, district: Str, language: Str) -> Text {
+  var languages = List.filled_by(rng.below(3), at => "Tongue {at}")
+  languages.insert(rng.below(languages.size + 1), language)
+  cell = languages.join(["+", ";"][rng.below(2)])
+  note = ["", "Total", "None", "Tongue 0/Tongue 1"][rng.below(4)]
+  "\"{district}\",\"{cell}\",{rng.below(2)},{note}"
+}
+
+const header_with_note = "district,languages,people,total\n"
+
+// Returns a census that has such a row somewhere among ordinary ones, and the row's line.
+fn draw_census(edit rng: random.Rng, district: Str, language: Str) -> (Text, Int) {
+  var rows = List.filled_by(rng.below(4), _ => draw_row(edit rng, "North", "French"))
+  at = rng.below(rows.size + 1)
+  rows.insert(at, draw_row(edit rng, district, language))
+  (header_with_note + rows.join("\n"), at + 2)
+}
+
+const words_for_totals: List<Text> = ["total", "totals", "subtotal"]
+
+// An accent or a vowel sign is part of its letter.
+const words_like_totals: List<Text> = [
+  "Lakeside",
+  "Totonac",
+  "Totalán",
+  "Sototal",
+  "subtotals",
+  "totaltotal",
+  "tötal",
+  "totaĺ",
+  "totalś",
+  "étotal",
+  "ệtotal",
+  "语total",
+  "totalя",
+  "काtotal",
+]
+
+// None of these is a letter, even with an accent on it.
+const gaps: List<Text> = [" ", "-", ":", "_", "(", ", ", "/", "2", "’", "—", "≠", "-\u{301}"]
+
+test "a name is refused just if one of its words is a word for a total" (seed: u32) {
+  var rng = random.new(seed), words = rng.sample(words_like_totals, rng.between(1, 3))
+  is_total = rng.chance(0.5)
+  if is_total {
+    words[rng.below(words.size)] = words_for_totals[rng.below(words_for_totals.size)]
+  }
+
+  var plain = ""
+  for at, word in words {
+    if at > 0 or rng.chance(0.3) { plain += gaps[rng.below(gaps.size)] }
+    plain += word
+  }
+
+  if rng.chance(0.3) { plain += gaps[rng.below(gaps.size)] }
+
+  name = retype(edit rng, plain)
+  for (text, line) in [draw_census(edit rng, name, "Zulu"), draw_census(edit rng, "South", name)] {
+    message = "line {line}: \"{unicode.trim(name)}\" looks like a total, so leave the row out"
+    expect refusal(text) == if is_total { message } else { "accepted" }
+  }
+}
+
+test "each word for a total is refused by itself, and no word that's only like one" {
+  row = each("North,NAME,1", "NAME,French,1")
+  for word in words_for_totals + words_like_totals {
+    expect (refusal(header + row.replace("NAME", word)) != "accepted") == words_for_totals.has(word)
+  }
+}
