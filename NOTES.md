@@ -10,6 +10,7 @@ None.
 4. Combined districts are calculated from their pooled people, so groups across district lines are included, and nobody is lost or counted twice.
 5. No language set of the same size reaches more people than the one chosen.
 6. A census that can't be understood is refused, and never gives an answer from part of its rows.
+7. A census with a row that README.md's "Slips that are refused" describes never gives an answer, wherever the row is and however the name is typed. Those rules refuse no other census, and change no answer.
 
 ## Other rules
 The owner has decided these:
@@ -24,6 +25,7 @@ The owner has decided these:
 These are our own choices:
 - People who speak no language are residents. They can be chosen, and then the group can't talk.
 - Names of districts, languages and columns match whatever their case, their spacing, how an accent was typed, or any characters that can't be seen. Since Turkish pairs them differently, i, ı, I and İ are all one letter. The first spelling in the file is the one that's shown.
+- In looking for a total, an accent or a vowel sign is part of the letter before it, so `étotal` and `totaĺ` are accepted. A character that can't be seen doesn't separate words.
 - Columns may be in any order, and other columns are ignored. A census that has two columns called district, languages or people is refused.
 - A count is digits alone. A blank, suppressed, negative or fractional count is refused, and so is a census of more than 2^63 - 1 people.
 - A row with a blank district, a blank language beside a `+`, or the same language twice is refused, and so is a census with no rows.

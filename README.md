@@ -19,6 +19,16 @@ Join languages with `+` or `;`. An empty cell is for people who speak none, such
 Anything else is taken for the name of one language, even `None` or `"French, German"`, so spell
 each language just one way. Case and spacing don't matter, but accents and punctuation do.
 
+### Slips that are refused
+These would give a believable, wrong answer, so every command refuses the census, and gives the line
+and the name. The whole file is checked, even rows of 0 people and districts that `-d` leaves out,
+but other columns are ignored.
+- **A total.** The name of a district or a language has the word `total`, `totals` or `subtotal`,
+  with no letter directly before or after it. `Grand Total` and `Total:` are refused, and `Totalán`
+  isn't. Leave the row out.
+
+These are simple rules, and they miss some slips, such as a total called `All` or `Subtotals`.
+
 ## Commands
 Each one uses every district, or just those that you name, as in `-d Lakeside -d Hillside`.
 `--group` sets how many people are chosen, from 2 (the default) to 100.

@@ -5,6 +5,7 @@ import csv
 import unicode
 import ./naming { is_blank, name_key }
 import ./population { Cohort, Headcount, Language, people_with }
+import ./slips
 
 pub data District { name: Text, population: List<Cohort> }
 
@@ -33,6 +34,7 @@ pub type Problem =
   | blank_district
   | blank_language
   | repeated_language(Text)
+  | looks_like_total(Text)
   | bad_count(Text)
   | too_many_people
 
@@ -49,6 +51,7 @@ InvalidCensus is Shown {
       :blank_district => "the district is blank"
       :blank_language => "a language's name is blank"
       :repeated_language(name) => "\"{name}\" is listed twice"
+      :looks_like_total(name) => "\"{name}\" looks like a total, so leave the row out"
       :bad_count(cell) => "\"{cell}\" isn't a number of people, written in digits alone"
       :too_many_people => "the census has more than {Int.max_value().with_commas()} people"
     }
@@ -201,9 +204,11 @@ fn parse_row(cells: [Text], header: Header) -> Row {
   if may_hide_a_row(cells) or (header.is_wrapped and is_wrapped(cells)) { fail Problem.hidden_row }
 
   district = unicode.trim(cells[header.district])
-  if is_blank(district) { fail Problem.blank_district }
+  district_key = name_key(district)
+  if district_key.is_empty() { fail Problem.blank_district }
+  if slips.looks_like_total(district_key) { fail Problem.looks_like_total(district) }
   Row {
-    district_key: name_key(district),
+    district_key,
     district,
     languages: parse_languages(cells[header.languages]),
     people: parse_people(unicode.trim(cells[header.people])),
@@ -229,8 +234,10 @@ fn parse_languages(text: Str) -> List<Text> {
     invariant has_no_repeats(names), every name in names { seen.has(name_key(name)) }
 
     name = unicode.trim(part)
-    if is_blank(name) { fail Problem.blank_language }
-    if not seen.add(name_key(name)) { fail Problem.repeated_language(name) }
+    key = name_key(name)
+    if key.is_empty() { fail Problem.blank_language }
+    if slips.looks_like_total(key) { fail Problem.looks_like_total(name) }
+    if not seen.add(key) { fail Problem.repeated_language(name) }
     names.push(name)
   }
 
