@@ -340,3 +340,13 @@ test "a row of totals isn't counted as more people" with scenarios {
     "line 3: \"TOTAL:\" looks like a total, so leave the row out",
   )
 }
+
+test "people listed under None don't share a language" with scenarios {
+  advice = "isn't a language, and an empty cell is for people who speak none"
+  expect_refused("A,French,6\nA,None,4\n", "A", "line 3: \"None\" {advice}")
+  expect_refused(
+    "A,French,6\nA,German,4\nA,French+not  STATED,0\n",
+    "A",
+    "line 4: \"not  STATED\" {advice}",
+  )
+}
