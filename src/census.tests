@@ -314,3 +314,20 @@ test "each word for a total is refused by itself, and no word that's only like o
     expect (refusal(header + row.replace("NAME", word)) != "accepted") == words_for_totals.has(word)
   }
 }
+
+const non_languages: List<Text> = ["None", "Not stated", "Unknown", "Other", "N/A", "NA"]
+
+test "a language is refused just if its whole name says that it isn't one" (seed: u32) {
+  var rng = random.new(seed)
+  for word in non_languages {
+    name = retype(edit rng, word)
+    (text, line) = draw_census(edit rng, "South", name)
+    advice = "isn't a language, and an empty cell is for people who speak none"
+    expect refusal(text) == "line {line}: \"{unicode.trim(name)}\" {advice}"
+
+    // A district may have the name, and a language may have one that's like it.
+    for other in ["{word} (Mosuo)", "Lower {word}", "{word}s", "{word}\u{301}", "Zulu/{word}"] {
+      expect refusal(draw_census(edit rng, name, retype(edit rng, other)).0) == "accepted"
+    }
+  }
+}
