@@ -16,8 +16,8 @@ district who speak **exactly** that combination, so each person is in one row. L
     Southgate,,100
 
 Join languages with `+` or `;`. An empty cell is for people who speak none, such as infants.
-Anything else is taken for the name of one language, even `None` or `"French, German"`, so spell
-each language just one way. Case and spacing don't matter, but accents and punctuation do.
+Any name that isn't refused below is taken for one language, so spell each language just one way.
+Case, extra spaces and invisible characters don't matter, but accents and punctuation do.
 
 ### Slips that are refused
 These would give a believable, wrong answer, so every command refuses the census, and gives the line
@@ -26,8 +26,12 @@ but other columns are ignored.
 - **A total.** The name of a district or a language has the word `total`, `totals` or `subtotal`,
   with no letter directly before or after it. `Grand Total` and `Total:` are refused, and `Totalán`
   isn't. Leave the row out.
+- **Not a language.** A language's whole name is `None`, `Not stated`, `Unknown`, `Other`, `N/A` or
+  `NA`. Use an empty cell for people who speak none. A longer name, such as `Na (Mosuo)`, is
+  accepted, and a district may have any of these names.
 
-These are simple rules, and they miss some slips, such as a total called `All` or `Subtotals`.
+These are simple rules, and they miss some slips, such as a total called `All` or `Subtotals`, or
+a language called `Others` or `N / A`.
 
 ## Commands
 Each one uses every district, or just those that you name, as in `-d Lakeside -d Hillside`.

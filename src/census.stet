@@ -35,6 +35,7 @@ pub type Problem =
   | blank_language
   | repeated_language(Text)
   | looks_like_total(Text)
+  | not_a_language(Text)
   | bad_count(Text)
   | too_many_people
 
@@ -52,6 +53,8 @@ InvalidCensus is Shown {
       :blank_language => "a language's name is blank"
       :repeated_language(name) => "\"{name}\" is listed twice"
       :looks_like_total(name) => "\"{name}\" looks like a total, so leave the row out"
+      :not_a_language(name) =>
+        "\"{name}\" isn't a language, and an empty cell is for people who speak none"
       :bad_count(cell) => "\"{cell}\" isn't a number of people, written in digits alone"
       :too_many_people => "the census has more than {Int.max_value().with_commas()} people"
     }
@@ -237,6 +240,7 @@ fn parse_languages(text: Str) -> List<Text> {
     key = name_key(name)
     if key.is_empty() { fail Problem.blank_language }
     if slips.looks_like_total(key) { fail Problem.looks_like_total(name) }
+    if slips.is_placeholder(key) { fail Problem.not_a_language(name) }
     if not seen.add(key) { fail Problem.repeated_language(name) }
     names.push(name)
   }

@@ -16,3 +16,8 @@ fn words(key: Str) -> List<Str> {
 fn is_mark(char: Char) -> Bool {
   unicode.category(char) is :nonspacing_mark | :spacing_mark | :enclosing_mark
 }
+
+const placeholders: List<Text> = ["none", "not stated", "unknown", "other", "n/a", "na"]
+
+// Says whether the name stands where a language would, but isn't one.
+pub fn is_placeholder(key: Str) -> Bool { placeholders.has(key) }
