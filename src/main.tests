@@ -350,3 +350,51 @@ test "people listed under None don't share a language" with scenarios {
     "line 4: \"not  STATED\" {advice}",
   )
 }
+
+test "two languages with a comma or a slash between them aren't read as a third" with scenarios {
+  advice = "looks like several languages, so join them with +"
+  expect_refused(
+    "A,\"French, German\",4\nA,French,3\nA,German,3\n",
+    "A",
+    "line 2: \"French, German\" {advice}",
+  )
+  expect_refused(
+    "A,French,5\nB,Italian+german/FRENCH,2\nC,German,0\n",
+    "A",
+    "line 3: \"german/FRENCH\" {advice}",
+  )
+}
+
+test "names that are only like a slip are accepted, and other columns are ignored" with scenarios {
+  like_totals = """
+    district,languages,people,total
+    Totalán,Spanish,3,Total
+    Totalán,Totonac,1,None
+    Other,Spanish,2,
+    Other,Na (Mosuo)+Spanish,1,
+    """
+  like_lists = """
+    district,languages,people
+    A,"Arabic, Moroccan",5
+    A,Arabic,3
+    A,Filipino/Tagalog,2
+    """
+  with_census(() => {
+    expect run_command("compare -", input: like_totals) == printed("""
+      Chance that 2 residents can all talk directly or through an interpreter
+
+      District              People   Directly  Either way
+      Other                      3  100.0000%   100.0000%
+      Totalán                    4   50.0000%    50.0000%
+      2 districts combined       7   71.4286%    71.4286%
+      """)
+    expect run_command("reach -", input: like_lists) == printed("""
+      A: 10 people
+
+      Languages  Reached      Share  Best set
+              1        5   50.0000%  Arabic, Moroccan
+              2        8   80.0000%  Arabic + Arabic, Moroccan
+              3       10  100.0000%  Arabic + Arabic, Moroccan + Filipino/Tagalog
+      """)
+  })
+}
