@@ -331,3 +331,37 @@ test "a language is refused just if its whole name says that it isn't one" (seed
     }
   }
 }
+
+test "a name with , or / is refused just if each piece is a language in the file" (seed: u32) {
+  var rng = random.new(seed)
+  names: List<Text> = ["Français", "Swiss German", "Zazaki", "Zulu"]
+  listed = rng.sample(names, rng.between(1, 4))
+
+  // A piece may be repeated or blank, or be in the file only as a district or in a longer name.
+  parts = List.filled_by(rng.between(2, 3), _ => rng.choice(names + [""]) else panic("has names"))
+  var joined = copy parts[0]
+  for part in parts[1..] { joined += [",", "/", ", ", " / "][rng.below(4)] + part }
+
+  // Each row has its language, and whether that's the joined name.
+  var rows = listed.map(name => (name, false)) + names.map(name => ("Old {name}", false))
+  for _ in 0..rng.between(1, 3) { rows.push((joined, true)) }
+  rng.shuffle(edit rows)
+
+  var text: Text = header_with_note, message: Text? = none
+  for at, (plain, is_joined) in rows {
+    name = retype(edit rng, plain)
+    text += draw_row(edit rng, names[rng.below(names.size)], name) + "\n"
+    if is_joined and message is none {
+      advice = "looks like several languages, so join them with +"
+      message = "line {at + 2}: \"{unicode.trim(name)}\" {advice}"
+    }
+  }
+
+  expect refusal(text) == if parts.all(part => listed.has(part)) { message } else { "accepted" }
+}
+
+test "a name is cut at every comma and slash, and its line is where its row begins" {
+  expect refusal(header + "A,\"Min, Eastern/Zulu\",1\nA,\"Min, Eastern+Zulu\",1\n") == "accepted"
+  expect refusal(header + "\"Upper\nNorth\",Fon+Zulu,1\n\n\"Upper\nNorth\",Fon/Zulu,1\n")
+    == "line 5: \"Fon/Zulu\" looks like several languages, so join them with +"
+}
