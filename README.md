@@ -29,9 +29,13 @@ but other columns are ignored.
 - **Not a language.** A language's whole name is `None`, `Not stated`, `Unknown`, `Other`, `N/A` or
   `NA`. Use an empty cell for people who speak none. A longer name, such as `Na (Mosuo)`, is
   accepted, and a district may have any of these names.
+- **Two languages as one.** A language's name is cut at every `,` and `/`. It's refused if that makes
+  two or more pieces, and each is the name of a language somewhere in the file. So `"French, German"`
+  is refused if the file has both French and German. Join them with `+`. Otherwise it's one language,
+  as `"Arabic, Moroccan"` is in a file with no Moroccan.
 
-These are simple rules, and they miss some slips, such as a total called `All` or `Subtotals`, or
-a language called `Others` or `N / A`.
+These are simple rules, and they miss some slips, such as a total called `All` or `Subtotals`, a
+language called `Others` or `N / A`, or `French/German` in a file that has German nowhere else.
 
 ## Commands
 Each one uses every district, or just those that you name, as in `-d Lakeside -d Hillside`.

@@ -36,6 +36,7 @@ pub type Problem =
   | repeated_language(Text)
   | looks_like_total(Text)
   | not_a_language(Text)
+  | joined_languages(Text)
   | bad_count(Text)
   | too_many_people
 
@@ -55,6 +56,7 @@ InvalidCensus is Shown {
       :looks_like_total(name) => "\"{name}\" looks like a total, so leave the row out"
       :not_a_language(name) =>
         "\"{name}\" isn't a language, and an empty cell is for people who speak none"
+      :joined_languages(name) => "\"{name}\" looks like several languages, so join them with +"
       :bad_count(cell) => "\"{cell}\" isn't a number of people, written in digits alone"
       :too_many_people => "the census has more than {Int.max_value().with_commas()} people"
     }
@@ -64,7 +66,7 @@ InvalidCensus is Shown {
 }
 
 // One row of the file, with its names as they were written. Rows are grouped by `district_key`.
-type Row { district: Text, district_key: Text, languages: List<Text>, people: Headcount }
+type Row { line: Int, district: Text, district_key: Text, languages: List<Text>, people: Headcount }
   claim name_key(@district) returns _ and @district_key == name_key(@district)
   claim has_no_repeats(@languages)
 
@@ -103,7 +105,14 @@ pub fn parse(bytes: [u8]) -> Census {
     fail InvalidCensus { line, problem: :not_csv(kind) }
   }
 
-  tabulate(rows)
+  census = tabulate(rows)
+  if slips.joined_name(census.languages) is some(name) {
+    row = rows.first_where(row => row.languages.has(name))
+      else panic("a language is spelled as in its first row")
+    fail InvalidCensus { line: row.line, problem: :joined_languages(name) }
+  }
+
+  census
 }
 
 // Adds up the rows by district and combination of languages.
@@ -167,7 +176,7 @@ fn parse_rows(text: Str) -> List<Row> {
 
   var rows = List<Row>(), total = 0
   while reader.next() {
-    row = parse_row(reader.row, header) catch problem {
+    row = parse_row(reader.row, header, reader.line) catch problem {
       fail InvalidCensus { line: reader.line, problem }
     }
 
@@ -200,7 +209,7 @@ fn find_column(headings: [Text], name: Text) -> Size {
   keys.find(name) else fail Problem.missing_column(name)
 }
 
-fn parse_row(cells: [Text], header: Header) -> Row {
+fn parse_row(cells: [Text], header: Header, line: Int) -> Row {
   if cells.size != header.width { fail Problem.not_csv(:wrong_cell_count) }
 
   // Stray quotes may have widened a wrapped header, and then it doesn't say how long a row is.
@@ -211,6 +220,7 @@ fn parse_row(cells: [Text], header: Header) -> Row {
   if district_key.is_empty() { fail Problem.blank_district }
   if slips.looks_like_total(district_key) { fail Problem.looks_like_total(district) }
   Row {
+    line,
     district_key,
     district,
     languages: parse_languages(cells[header.languages]),

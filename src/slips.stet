@@ -1,6 +1,7 @@
 // Recognizes names that would give a believable, wrong answer if they were counted. A `key` is a
 // name's `name_key`.
 import unicode
+import ./naming { name_key }
 
 const total_words: List<Text> = ["total", "totals", "subtotal"]
 
@@ -21,3 +22,15 @@ const placeholders: List<Text> = ["none", "not stated", "unknown", "other", "n/a
 
 // Says whether the name stands where a language would, but isn't one.
 pub fn is_placeholder(key: Str) -> Bool { placeholders.has(key) }
+
+const list_separators = ascii_set(",/")
+
+// Returns one of a census's languages whose name is only a list of others. Real names have commas
+// and slashes too, as "Arabic, Moroccan" does, so every piece has to be among the languages.
+pub fn joined_name(languages: [Text]) -> Text? {
+  known = Set.of(languages.map(name => name_key(name)))
+  languages.first_where(name => {
+    pieces = name.split_in(list_separators)
+    pieces.size >= 2 and pieces.all(piece => known.has(name_key(piece)))
+  })
+}
