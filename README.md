@@ -94,6 +94,10 @@ languages. For 24 people who each lack one of 24 languages, it takes 20 s.
 
 ## What's proved
 For any rows, once their cells have been read:
+- A row is never counted if one of its names is recognized as a total, or as not a language.
+  Recognizing those names is only tested.
+- In a census that's accepted, no language's name cuts into two or more of its languages. The search
+  for such a name finds one if and only if there is one.
 - Each row's people end up once, in the district and the combination that the row names, whatever the
   order of the rows, or of the languages in a cell. No district or language is listed twice.
 - The districts selected are just those named, or all of them if none is. A selection is refused if
@@ -116,6 +120,8 @@ same if `name_key` in src/naming.stet says so.
 
 ## What's only tested
 - Reading the CSV, splitting a cell into languages, reading a count, and refusing a bad census.
+- Which names are totals or aren't languages, that a name is cut at just `,` and `/`, the line and
+  the name that a slip is reported with, and that names which are only like a slip are accepted.
 - That names match whatever their case, spacing, invisible characters or way of typing an accent,
   and which spelling is shown.
 - The number of people that's printed for a district, which `reach` also divides by for its shares.

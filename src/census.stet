@@ -70,6 +70,14 @@ type Row { line: Int, district: Text, district_key: Text, languages: List<Text>,
   claim name_key(@district) returns _ and @district_key == name_key(@district)
   claim has_no_repeats(@languages)
 
+  // Only a Row's people are counted, and a total or a placeholder never becomes one.
+  claim not slips.looks_like_total(@district_key)
+  claim every name in @languages { may_be_a_language(name) }
+
+spec fn may_be_a_language(name: Text) -> Bool {
+  not slips.looks_like_total(name_key(name)) and not slips.is_placeholder(name_key(name))
+}
+
 spec fn has_no_repeats(names: [Text]) -> Bool {
   every later in 0..names.size {
     every earlier in 0..later { not same_name(names[earlier], names[later]) }
@@ -99,6 +107,10 @@ spec fn mentions(names: [Text], wanted: Text) -> Bool {
 const language_separators = ascii_set("+;")
 
 pub fn parse(bytes: [u8]) -> Census {
+  claim if succeeds {
+    every name in result.languages { not slips.joins_languages(name, result.languages) }
+  }
+
   text = bytes.utf8()
     else fail InvalidCensus { line: first_line_not_utf8(bytes), problem: :not_utf8 }
   rows = parse_rows(text) catch csv.ParseError { line, kind } {
@@ -239,12 +251,16 @@ fn is_wrapped(cells: [Text]) -> Bool { cells.any(text => text.has('\n')) }
 // An empty cell is for people who speak no language, such as infants.
 fn parse_languages(text: Str) -> List<Text> {
   claim if succeeds { has_no_repeats(result) }
+  claim if succeeds {
+    every name in result { may_be_a_language(name) }
+  }
 
   if is_blank(text) { return [] }
 
   var names = List<Text>(), seen = Set<Text>()
   for part in text.split_in(language_separators) {
     invariant has_no_repeats(names), every name in names { seen.has(name_key(name)) }
+    invariant every name in names { may_be_a_language(name) }
 
     name = unicode.trim(part)
     key = name_key(name)

@@ -25,9 +25,19 @@ pub fn is_placeholder(key: Str) -> Bool { placeholders.has(key) }
 
 const list_separators = ascii_set(",/")
 
+pub spec fn joins_languages(name: Text, languages: [Text]) -> Bool {
+  pieces = name.split_in(list_separators)
+  pieces.size >= 2 and every piece in pieces {
+    any language in languages { name_key(language) == name_key(piece) }
+  }
+}
+
 // Returns one of a census's languages whose name is only a list of others. Real names have commas
 // and slashes too, as "Arabic, Moroccan" does, so every piece has to be among the languages.
 pub fn joined_name(languages: [Text]) -> Text? {
+  claim (result is not none) == any name in languages { joins_languages(name, languages) }
+  claim if result is some(name) { languages.has(name) and joins_languages(name, languages) }
+
   known = Set.of(languages.map(name => name_key(name)))
   languages.first_where(name => {
     pieces = name.split_in(list_separators)
