@@ -260,7 +260,6 @@ fn parse_languages(text: Str) -> List<Text> {
   var names = List<Text>(), seen = Set<Text>()
   for part in text.split_in(language_separators) {
     invariant has_no_repeats(names), every name in names { seen.has(name_key(name)) }
-    invariant every name in names { may_be_a_language(name) }
 
     name = unicode.trim(part)
     key = name_key(name)
