@@ -34,6 +34,15 @@ test "$(grep -c '^D[0-9]' out)" = 600
 "$PROGRAM" reach - < census.csv > out
 expect_line '^ +3 +372,000,000 +34.4444% +L1 \+ L10 \+ Link$'
 
+# A slip in the last row is found, though that row has nobody and its district is left out.
+for slip in Total None L1/Link; do
+  status=0
+  { cat census.csv; echo "D600,$slip,0"; } | "$PROGRAM" chance - -d D1 > answer 2> out || status=$?
+  expect_line "^shared-language: line 144002: \"$slip\" "
+  test "$status" = 1
+  test ! -s answer
+done
+
 # An answer that can't be written is reported, and never passes for a success.
 if [ -w /dev/full ]; then
   status=0
