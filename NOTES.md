@@ -11,6 +11,8 @@ None.
 5. No language set of the same size reaches more people than the one chosen.
 6. A census that can't be understood is refused, and never gives an answer from part of its rows.
 7. A census with a row that README.md's "Slips that are refused" describes never gives an answer, wherever the row is and however the name is typed. Those rules refuse no other census, and change no answer.
+8. Every chance in `between` is exact. Each group is under either "More than one" or "Just one", never both, and together they give just what `chance` gives for the same selection.
+9. A region's answer is that of its districts' pooled people. Nobody is lost or counted twice, however selections overlap.
 
 ## Other rules
 The owner has decided these:
@@ -21,6 +23,7 @@ The owner has decided these:
 - There's no list of allowed languages. So `Francais` isn't `Français`, nor `K'iche'` `K’iche’`.
 - The user doesn't give the total population. So a file that's cut short after a row, or inside its last count, is read as a smaller census.
 - The interpreter count is exact, and never an estimate. Its present speed is accepted, so long as README.md gives the times.
+- `between` ranks its pairs as `compare` ranks districts. Ties keep the file's order, by the first name and then the second.
 
 These are our own choices:
 - People who speak no language are residents. They can be chosen, and then the group can't talk.
@@ -34,3 +37,7 @@ These are our own choices:
 - Percentages have four places, and halves round up. Only the impossible is shown as 0%, and only the certain as 100%. Others that would round to those are `<0.0001%` and `>99.9999%`.
 - `compare` ranks by the exact chance of talking either way, then directly, and then keeps the file's order. A district with too few people for a group is last, with `n/a`, and its people are still pooled.
 - `reach` leaves out a size that reaches nobody new, so its last row is the smallest set that reaches the most. Of sets that tie, it prefers the most widely spoken language, then whichever adds the most people to it, and between equals the first by name.
+- A region's first row gives its place and spelling even if the census lacks that row's district. Such rows are checked like any others, so a blank name or a second region is refused there too.
+- A regions file has the census's rules for columns and quotes, but not those for slips, since its rows hold no people. So a region may be called `Total`. A file with no rows is refused for the first district that it leaves out.
+- Without `--by-region`, districts keep the census's order, spelling and labels, even if `-r` picked them.
+- `between` doesn't refuse a selection with too few people for a group. Every row then has 0 and `n/a`.
