@@ -1,10 +1,10 @@
 // Reads a census from CSV, with a row for each district and combination of languages.
 part proofs/census
 
-import csv
 import unicode
 import ./naming { is_blank, name_key }
 import ./population { Cohort, Headcount, Language, people_with }
+import ./sheet
 import ./slips
 
 pub data District { name: Text, population: List<Cohort> }
@@ -26,10 +26,6 @@ pub spec fn are_different(districts: [District]) -> Bool {
 }
 
 pub type Problem =
-  | not_utf8
-  | not_csv(csv.ErrorKind)
-  | hidden_row
-  | missing_column(Text)
   | no_rows
   | blank_district
   | blank_language
@@ -45,10 +41,6 @@ pub data InvalidCensus { line: Int, problem: Problem }
 InvalidCensus is Shown {
   fn text(self) -> Text {
     reason = match @problem {
-      :not_utf8 => "the text isn't UTF-8"
-      :not_csv(kind) => "{kind.message()}"
-      :hidden_row => "a quote runs on to another line, and may be hiding a row"
-      :missing_column(name) => "the header has no column called \"{name}\""
       :no_rows => "there are no rows after the header"
       :blank_district => "the district is blank"
       :blank_language => "a language's name is blank"
@@ -111,12 +103,7 @@ pub fn parse(bytes: [u8]) -> Census {
     every name in result.languages { not slips.joins_languages(name, result.languages) }
   }
 
-  text = bytes.utf8()
-    else fail InvalidCensus { line: first_line_not_utf8(bytes), problem: :not_utf8 }
-  rows = parse_rows(text) catch csv.ParseError { line, kind } {
-    fail InvalidCensus { line, problem: :not_csv(kind) }
-  }
-
+  rows = parse_rows(bytes)
   census = tabulate(rows)
   if slips.joined_name(census.languages) is some(name) {
     row = rows.first_where(row => row.languages.has(name))
@@ -173,60 +160,34 @@ fn tabulate(rows: [Row]) -> Census {
   Census { languages, districts }
 }
 
-fn first_line_not_utf8(bytes: [u8]) -> Int {
-  at = bytes.split('\n').list().find_where(line => line.utf8() is none)
-    else panic("lines of UTF-8 join up to UTF-8")
-  at + 1
-}
-
-fn parse_rows(text: Str) -> List<Row> {
-  var reader = csv.reader(text, ',')
-  _ = reader.next()  // An empty file has a header with no cells.
-  header = parse_header(reader.row) catch problem {
-    fail InvalidCensus { line: reader.line, problem }
+fn parse_rows(bytes: [u8]) -> List<Row> {
+  var file = sheet.open(bytes)
+  header = Header {
+    district: file.column("district"),
+    languages: file.column("languages"),
+    people: file.column("people"),
   }
 
   var rows = List<Row>(), total = 0
-  while reader.next() {
-    row = parse_row(reader.row, header, reader.line) catch problem {
-      fail InvalidCensus { line: reader.line, problem }
+  while file.next() {
+    line = file.line()
+    row = parse_row(file.cells(), header, line) catch problem {
+      fail InvalidCensus { line, problem }
     }
 
     total = total.checked_add(row.people)
-      else fail InvalidCensus { line: reader.line, problem: :too_many_people }
+      else fail InvalidCensus { line, problem: :too_many_people }
     rows.push(row)
   }
 
-  if rows.is_empty() { fail InvalidCensus { line: reader.line, problem: :no_rows } }
+  if rows.is_empty() { fail InvalidCensus { line: file.line(), problem: :no_rows } }
   rows
 }
 
-// The positions of the three columns that are read, and the number of columns in all.
-data Header { district: Size, languages: Size, people: Size, width: Size, is_wrapped: Bool }
-
-fn parse_header(cells: [Text]) -> Header {
-  if may_hide_a_row(cells) { fail Problem.hidden_row }
-  Header {
-    district: find_column(cells, "district"),
-    languages: find_column(cells, "languages"),
-    people: find_column(cells, "people"),
-    width: cells.size,
-    is_wrapped: is_wrapped(cells),
-  }
-}
-
-fn find_column(headings: [Text], name: Text) -> Size {
-  keys = headings.map(heading => name_key(heading))
-  if keys.count(key => key == name) > 1 { fail Problem.not_csv(:duplicate_column) }
-  keys.find(name) else fail Problem.missing_column(name)
-}
+// The positions of the three columns that are read.
+data Header { district: Size, languages: Size, people: Size }
 
 fn parse_row(cells: [Text], header: Header, line: Int) -> Row {
-  if cells.size != header.width { fail Problem.not_csv(:wrong_cell_count) }
-
-  // Stray quotes may have widened a wrapped header, and then it doesn't say how long a row is.
-  if may_hide_a_row(cells) or (header.is_wrapped and is_wrapped(cells)) { fail Problem.hidden_row }
-
   district = unicode.trim(cells[header.district])
   district_key = name_key(district)
   if district_key.is_empty() { fail Problem.blank_district }
@@ -239,14 +200,6 @@ fn parse_row(cells: [Text], header: Header, line: Int) -> Row {
     people: parse_people(unicode.trim(cells[header.people])),
   }
 }
-
-// Two stray quotes, such as ditto marks, make one cell of all that's between them. If that joins
-// two rows, the cells hold a line break and a whole row's commas.
-fn may_hide_a_row(cells: [Text]) -> Bool {
-  is_wrapped(cells) and cells.sum(text => text.count(",")) >= cells.size - 1
-}
-
-fn is_wrapped(cells: [Text]) -> Bool { cells.any(text => text.has('\n')) }
 
 // An empty cell is for people who speak no language, such as infants.
 fn parse_languages(text: Str) -> List<Text> {

@@ -61,7 +61,7 @@ test "each mistake is reported with its line" {
   expect refusal(header + " ,French,1\n") == "line 2: the district is blank"
   expect refusal(header + "North,French+,1\n") == "line 2: a language's name is blank"
   expect refusal(header + "North,French+french,1\n") == "line 2: \"french\" is listed twice"
-  expect parse(header + "North,French,1,000\n") fails InvalidCensus {
+  expect parse(header + "North,French,1,000\n") fails sheet.InvalidSheet {
     line: 2,
     problem: :not_csv(:wrong_cell_count),
   }
