@@ -1,5 +1,5 @@
 // These tests run the real main on a simulated machine.
-import server/scenarios { CommandResult, run_command }
+import server/scenarios { CommandResult, run_command, write_file }
 import ./drawn
 
 // Within each district every pair can talk, and across the line only North's bilingual can.
@@ -396,5 +396,109 @@ test "names that are only like a slip are accepted, and other columns are ignore
               2        8   80.0000%  Arabic + Arabic, Moroccan
               3       10  100.0000%  Arabic + Arabic, Moroccan + Filipino/Tagalog
       """)
+  })
+}
+
+const coast_and_hills = """
+  district,languages,people
+  Port,French,3
+  Cape,German,2
+  Ridge,German,4
+  Moor,French+German,1
+  Moor,Italian,1
+  Isle,Italian,1
+  """
+
+// Far has none of the census's districts, Port is also a district, and Ridge's row is repeated.
+const three_regions = """
+  code,Region,District
+  1,Far,Nowhere
+  2,Port,PORT
+  3,Hills,ridge
+  4,port,Cape
+  5,Hills,Moor
+  6,Sea,Isle
+  7,HILLS,Ridge
+  """
+
+fn with_regions(scene: fn()) {
+  scenarios.run(
+    main,
+    autostart: false,
+    files: [("c.csv", coast_and_hills), ("r.csv", three_regions)],
+    scene,
+  )
+}
+
+test "a district that's selected by its region and by name is pooled once" with scenarios {
+  (files, input) = each(
+    ("c.csv --regions r.csv", ""),
+    ("- --regions r.csv", coast_and_hills),
+    ("c.csv --regions -", three_regions),
+  )
+  with_regions(() => {
+    expect run_command("chance {files} -r Hills -d Ridge -d Port", input: input) == printed("""
+      3 districts combined: 9 people, 36 possible groups of 2
+
+      Can all talk                   Chance  Groups  Exactly
+      directly                     44.4444%      16  4/9
+      only through an interpreter   0.0000%       0  0/1
+      either way                   44.4444%      16  4/9
+      """)
+  })
+}
+
+test "-r is just like naming each of the region's districts" with scenarios {
+  command = each("chance", "compare", "reach")
+  (by_region, by_name) = each(
+    ("", ""),
+    ("-r port", "-d Port -d Cape"),
+    ("--region Sea -r Hills -r SEA", "-d Ridge -d Moor -d Isle"),
+    ("-r Sea -d Port", "-d Port -d Isle"),
+  )
+  with_regions(() => {
+    result = run_command("{command} c.csv --regions r.csv {by_region}")
+    expect result.exit_code == 0 and result == run_command("{command} c.csv {by_name}")
+  })
+}
+
+test "a census with a region column is its own regions file" with scenarios {
+  with_regions(() => {
+    write_file(
+      "both.csv",
+      """
+        district,languages,people,region
+        North,French,2,Upper
+        South,German,2,Lower
+        North,French+German,1,Upper
+        """,
+    )
+    result = run_command("reach both.csv --regions both.csv -r Upper")
+    expect result.exit_code == 0 and result == run_command("reach both.csv -d North")
+  })
+}
+
+test "a mistake in the regions is refused, whatever is selected" with scenarios {
+  command = each("chance", "compare", "reach")
+  options = each("", "-r Hills", "-d Port")
+  with_regions(() => {
+    line = "{command} c.csv --regions - {options}"
+    expect run_command(line, input: three_regions.replace("6,Sea,Isle\n", ""))
+      == refused(1, "the regions file gives no region for the district \"Isle\"")
+    expect run_command(line, input: three_regions + "\n8,Sea,cape")
+      == refused(1, "regions file, line 9: \"cape\" can't be in both \"Port\" and \"Sea\"")
+    expect run_command("{line} -r Far", input: three_regions)
+      == refused(1, "there's no region called \"Far\" among the census's districts")
+  })
+}
+
+test "regions that are missing or can't be read exit with 2" with scenarios {
+  with_regions(() => {
+    expect run_command("chance c.csv -r Hills")
+      == refused(2, "-r (--region) needs --regions (see --help)")
+    expect run_command("chance - --regions -", input: coast_and_hills)
+      == refused(2, "the census and --regions can't both be - (see --help)")
+    expect run_command("chance c.csv --regions absent.csv")
+      == refused(2, "\"absent.csv\": no such file or folder")
   })
 }
