@@ -3,7 +3,7 @@ import io
 import system
 import ./census { District }
 import ./regions
-import ./report
+import ./report { Level }
 import ./talk { Question }
 
 // Works out the exact chance that randomly chosen residents can all talk together.
@@ -18,7 +18,8 @@ data Options {
 
 type Command =
   | chance(census: cli.FileOrDash, Question)  // the exact chances, with the districts pooled
-  | compare(census: cli.FileOrDash, Question)  // the chances in each district, and then pooled
+  // the chances in each district, and then pooled
+  | compare(census: cli.FileOrDash, Question, Listing)
   | reach(census: cli.FileOrDash)  // the one, two and three languages that reach the most people
 
 Options is cli.Cli {
@@ -28,15 +29,32 @@ Options is cli.Cli {
   command as "COMMAND"
 }
 
+data Listing {
+  by_region: Bool,  // list regions in place of their districts
+}
+
 fn Command.census(self) -> cli.FileOrDash {
   match self {
-    :chance(file, _) | :compare(file, _) | :reach(file) => file
+    :chance(file, _) | :compare(file, _, _) | :reach(file) => file
+  }
+}
+
+fn Command.level(self) -> Level {
+  match self {
+    :compare(_, _, listing) => if listing.by_region { :region } else { :district }
+    :chance(_, _) | :reach(_) => :district
   }
 }
 
 // Says why these options can't be used together, if they can't.
 fn Options.conflict(self) -> LogLine? {
+  is_by_region = @command.level() == :region
+  if is_by_region and not @districts.is_empty() {
+    return "--by-region can't be used with -d (--district), which may pick just part of a region"
+  }
+
   file = @regions_file else {
+    if is_by_region { return "--by-region needs --regions" }
     return if @regions.is_empty() { none } else { "-r (--region) needs --regions" }
   }
 
@@ -49,19 +67,22 @@ fn Options.conflict(self) -> LogLine? {
 
 fn read_file(file: cli.FileOrDash) -> List<u8> { io.reader_or_stdin(file.path()).read_all() }
 
-// Returns the districts that the options select.
+// Returns the districts that the options select, or with --by-region, their regions.
 fn select(whole: census.Census, options: Options) -> List<District> {
   file = options.regions_file else return whole.select(options.districts)
   known = regions.parse(read_file(file), whole.districts)
-  whole.select(options.districts + known.district_names(options.regions, whole.districts))
+  selected =
+    whole.select(options.districts + known.district_names(options.regions, whole.districts))
+  if options.command.level() == :region { known.pool(selected) } else { selected }
 }
 
 fn run(options: Options) -> Text {
   whole = census.parse(read_file(options.command.census()))
   selected = select(whole, options)
+  level = options.command.level()
   match options.command {
     :chance(_, question) => report.chances(census.combined(selected), question)
-    :compare(_, question) => report.comparison(selected, question)
+    :compare(_, question, _) => report.comparison(selected, question, level)
     :reach(_) => report.best_languages(census.combined(selected), whole.languages)
   }
 }

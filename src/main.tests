@@ -502,3 +502,58 @@ test "regions that are missing or can't be read exit with 2" with scenarios {
       == refused(2, "\"absent.csv\": no such file or folder")
   })
 }
+
+test "compare --by-region pools each region's people" with scenarios {
+  with_regions(() => {
+    expect run_command("compare c.csv --regions r.csv --by-region -g 3") == printed("""
+      Chance that 3 residents can all talk directly or through an interpreter
+
+      Region              People  Directly  Either way
+      Hills                    6  50.0000%    50.0000%
+      Port                     5  10.0000%    10.0000%
+      Sea                      1       n/a         n/a
+      3 regions combined      12  17.7273%    25.9091%
+      """)
+    expect run_command("compare c.csv --regions r.csv --by-region -r sea -r Sea") == printed("""
+      Chance that 2 residents can all talk directly or through an interpreter
+
+      Region  People  Directly  Either way
+      Sea          1       n/a         n/a
+      """)
+  })
+}
+
+test "a region has the place and spelling of its first row, even one for an absent district"
+    with scenarios {
+  input = "district,region\nNowhere,LOWER\nNorth,Upper\nSouth,Lower\n"
+  with_census(() => {
+    expect run_command("compare census.csv --regions - --by-region --direct", input: input)
+      == printed("""
+        Chance that 2 residents can all talk directly
+
+        Region              People   Directly
+        LOWER                    2  100.0000%
+        Upper                    3  100.0000%
+        2 regions combined       5   60.0000%
+        """)
+  })
+}
+
+test "--by-region needs a regions file, and whole regions" with scenarios {
+  command = "compare"
+  reason = "--by-region can't be used with -d (--district), which may pick just part of a region"
+  with_regions(() => {
+    expect run_command("{command} c.csv --by-region")
+      == refused(2, "--by-region needs --regions (see --help)")
+    expect run_command("{command} c.csv --regions r.csv --by-region -d Cape")
+      == refused(2, "{reason} (see --help)")
+  })
+}
+
+test "a command that lists no districts doesn't take --by-region" with scenarios {
+  command = each("chance", "reach")
+  with_regions(() => {
+    expect run_command("{command} c.csv --regions r.csv --by-region")
+      == refused(2, "unknown option --by-region (see --help)")
+  })
+}

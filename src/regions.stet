@@ -2,6 +2,7 @@
 import unicode
 import ./census { District }
 import ./naming { is_blank, name_key }
+import ./population
 import ./sheet
 
 // `names` has each region's first spelling, in the order of the file. `by_district` takes a
@@ -100,4 +101,17 @@ pub fn Regions.district_names(self, wanted: [Text], districts: [District]) -> Li
   }
 
   found
+}
+
+// Returns the regions that these districts are in, in the order of the file, each with the people
+// of its districts pooled.
+pub fn Regions.pool(self, districts: [District]) -> List<District> {
+  by_region = districts.group_by(district => {
+    @position(district.name) else panic("`parse` found a region for each district")
+  })
+
+  by_region.entry_list().sorted_by(entry => entry.key).map(entry => District {
+    name: @names[entry.key],
+    population: population.pooled(entry.value.map(district => district.population)),
+  })
 }

@@ -33,20 +33,29 @@ fn chance_row(label: Str, odds: Chance) -> List<Text> {
   [label, odds.percent(), count_text(odds.cases), odds.fraction()]
 }
 
+// What the rows of a table are about. A region comes as a District with its districts' people.
+pub table Level | heading: Str | noun: Str {
+  district      | "District"   | "district"
+  region        | "Region"     | "region"
+}
+
+fn Level.combined_label(self, count: Int) -> Text { "{count} {@noun}s combined" }
+
 // A district's line in a comparison.
 data Standing { name: Text, people: Int, chances: Chances? }
 
 // Lists the districts from the likeliest to talk, and then all of them pooled.
-pub fn comparison(districts: [District], question: Question) -> Text {
+pub fn comparison(districts: [District], question: Question, level: Level) -> Text {
   proved require census.are_different(districts)
 
   var standings = districts.map(district => standing(district, question))
   standings.sort_with((a, b) => ranks_above(a, b))
   if districts.size > 1 {
-    standings.push(standing(census.combined(districts), question))
+    everyone = District { ..census.combined(districts), name: level.combined_label(districts.size) }
+    standings.push(standing(everyone, question))
   }
 
-  var header: List<Text> = ["District", "People", "Directly"]
+  var header: List<Text> = [level.heading, "People", "Directly"]
   var title = "Chance that {question.size} residents can all talk directly"
   if not question.direct_only {
     header.push("Either way")
