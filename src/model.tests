@@ -30,15 +30,28 @@ pub fn languages(resident: Resident) -> List<Int> {
 pub fn speaks(resident: Resident, language: Int) -> Bool { ((resident >> language) & 1) == 1 }
 
 // Returns every way to choose `size` different residents.
-pub fn groups(residents: [Resident], size: Int) -> List<List<Resident>> {
+pub fn groups<T: Copy>(residents: [T], size: Int) -> List<List<T>> {
   if size == 0 { return [[]] }
 
-  var found = List<List<Resident>>()
+  var found = List<List<T>>()
   for at, resident in residents {
     for others in groups(residents[..at], size - 1) { found.push(others + [resident]) }
   }
 
   found
+}
+
+// Returns every way to choose `size` different residents of these places, as the positions of the
+// places that the members are from, and the members.
+pub fn groups_with_homes(places: [List<Resident>], size: Int) -> List<(Set<Int>, List<Resident>)> {
+  var homes = List<Int>(), everyone = List<Resident>()
+  for home, place in places {
+    homes.grow_by(place.size, home)
+    everyone.extend(place)
+  }
+
+  groups(List.filled_by(everyone.size, at => at), size)
+    .map(chosen => (Set.of(chosen.map(at => homes[at])), chosen.map(at => everyone[at])))
 }
 
 pub fn shares_a_language(group: [Resident]) -> Bool {

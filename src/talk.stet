@@ -1,4 +1,5 @@
 // The chances that a group, chosen at random from a population, can all talk together.
+import big { Integer }
 import cli
 import ./bridging { talking_groups }
 import ./chance { Chance }
@@ -37,18 +38,62 @@ pub fn chances(population: [Cohort], question: Question) -> Chances? {
     }
   }
 
+  tally(population, question).chances(question)
+}
+
+// How many groups there are of some sort, how many of them share a language, and how many can talk
+// only through an interpreter. The last is 0 if that wasn't asked.
+pub data Tally { groups: Integer, direct: Integer, interpreted: Integer }
+
+pub fn Tally.empty() -> Tally {
+  zero = Integer.from_int(0)
+  Tally { groups: zero, direct: zero, interpreted: zero }
+}
+
+// Counts all the groups that can be chosen from the population.
+pub fn tally(population: [Cohort], question: Question) -> Tally {
   Question { size, direct_only } = question
   people = headcount(population)
-  if people < size { return none }
+  if people < size { return Tally.empty() }
 
-  out_of = all_groups(people, size)
-  direct = Chance(sharing_groups(population, size), out_of)
-  if direct_only { return Chances { direct } }
+  direct = sharing_groups(population, size)
+  interpreted = if direct_only {
+    Integer.from_int(0)
+  } else {
+    talking_groups(population, size).sub(direct)
+  }
 
-  talking = talking_groups(population, size)
+  Tally { groups: all_groups(people, size), direct, interpreted }
+}
+
+// Returns none if there are no groups.
+pub fn Tally.chances(self, question: Question) -> Chances? {
+  proved require 0 <= @direct.value(), 0 <= @interpreted.value()
+  proved require @direct.value() + @interpreted.value() <= @groups.value()
+
+  if @groups.is_zero() { return none }
+
+  direct = Chance(@direct, @groups)
+  if question.direct_only { return Chances { direct } }
   Chances {
     direct,
-    interpreted: Chance(talking.sub(direct.cases), out_of),
-    either_way: Chance(talking, out_of),
+    interpreted: Chance(@interpreted, @groups),
+    either_way: Chance(@direct.add(@interpreted), @groups),
+  }
+}
+
+pub fn Tally.plus(self, other: Tally) -> Tally {
+  Tally {
+    groups: @groups.add(other.groups),
+    direct: @direct.add(other.direct),
+    interpreted: @interpreted.add(other.interpreted),
+  }
+}
+
+pub fn Tally.minus(self, other: Tally) -> Tally {
+  Tally {
+    groups: @groups.sub(other.groups),
+    direct: @direct.sub(other.direct),
+    interpreted: @interpreted.sub(other.interpreted),
   }
 }
