@@ -11,7 +11,7 @@ import ./talk { Question }
 // and rows such as: North,French+German,120
 data Options {
   districts: List<Text>,          // a district to use, in place of all of them
-  regions_file: cli.FileOrDash?,  // a CSV file, or -, with the columns district and region
+  regions_file: cli.FileOrDash?,  // a CSV file with the columns district and region
   regions: List<Text>,            // use each district of this region
   command: Command,
 }
@@ -20,6 +20,8 @@ type Command =
   | chance(census: cli.FileOrDash, Question)  // the exact chances, with the districts pooled
   // the chances in each district, and then pooled
   | compare(census: cli.FileOrDash, Question, Listing)
+  // the chances across the line between every two districts
+  | between(census: cli.FileOrDash, Question, Listing)
   | reach(census: cli.FileOrDash)  // the one, two and three languages that reach the most people
 
 Options is cli.Cli {
@@ -35,13 +37,17 @@ data Listing {
 
 fn Command.census(self) -> cli.FileOrDash {
   match self {
-    :chance(file, _) | :compare(file, _, _) | :reach(file) => file
+    :chance(file, _) | :compare(file, _, _) | :between(file, _, _) | :reach(file) => file
   }
 }
 
 fn Command.level(self) -> Level {
   match self {
-    :compare(_, _, listing) => if listing.by_region { :region } else { :district }
+    :compare(_, _, listing) | :between(_, _, listing) => if listing.by_region {
+      :region
+    } else {
+      :district
+    }
     :chance(_, _) | :reach(_) => :district
   }
 }
@@ -83,6 +89,7 @@ fn run(options: Options) -> Text {
   match options.command {
     :chance(_, question) => report.chances(census.combined(selected), question)
     :compare(_, question, _) => report.comparison(selected, question, level)
+    :between(_, question, _) => report.crossings(selected, question, level)
     :reach(_) => report.best_languages(census.combined(selected), whole.languages)
   }
 }

@@ -252,7 +252,7 @@ test "one bad row anywhere stops every command" (seed: u32) with scenarios {
   at = 1 + Int(seed) % lines.size
   lines.insert(at, "x,x,x,x")  // Its district is never named on the command line.
   with_census(() => {
-    for command in ["chance", "compare", "reach"] {
+    for command in ["chance", "compare", "between", "reach"] {
       expect run_command("{command} - {sample.options()}", input: lines.join("\n"))
         == refused(1, "line {at + 1}: \"x\" isn't a number of people, written in digits alone")
     }
@@ -320,7 +320,7 @@ test "columns that aren't used may have the same heading" with scenarios {
 fn expect_refused(rows: Str, district: Str, message: Str) {
   input = "district,languages,people\n{rows}"
   with_census(() => {
-    for command in ["chance", "compare", "reach"] {
+    for command in ["chance", "compare", "between", "reach"] {
       for options in ["", "-d {district}"] {
         expect run_command("{command} - {options}", input: input) == refused(1, message)
       }
@@ -449,7 +449,7 @@ test "a district that's selected by its region and by name is pooled once" with 
 }
 
 test "-r is just like naming each of the region's districts" with scenarios {
-  command = each("chance", "compare", "reach")
+  command = each("chance", "compare", "between", "reach")
   (by_region, by_name) = each(
     ("", ""),
     ("-r port", "-d Port -d Cape"),
@@ -479,7 +479,7 @@ test "a census with a region column is its own regions file" with scenarios {
 }
 
 test "a mistake in the regions is refused, whatever is selected" with scenarios {
-  command = each("chance", "compare", "reach")
+  command = each("chance", "compare", "between", "reach")
   options = each("", "-r Hills", "-d Port")
   with_regions(() => {
     line = "{command} c.csv --regions - {options}"
@@ -540,7 +540,7 @@ test "a region has the place and spelling of its first row, even one for an abse
 }
 
 test "--by-region needs a regions file, and whole regions" with scenarios {
-  command = "compare"
+  command = each("compare", "between")
   reason = "--by-region can't be used with -d (--district), which may pick just part of a region"
   with_regions(() => {
     expect run_command("{command} c.csv --by-region")
@@ -555,5 +555,114 @@ test "a command that lists no districts doesn't take --by-region" with scenarios
   with_regions(() => {
     expect run_command("{command} c.csv --regions r.csv --by-region")
       == refused(2, "unknown option --by-region (see --help)")
+  })
+}
+
+const valley: [u8] = embed "../examples/valley.csv"
+
+test "between shows where the language barriers run" with scenarios {
+  with_census(() => {
+    write_file("valley.csv", valley)
+    expect run_command("between valley.csv") == printed("""
+      Chance that 2 residents can all talk directly or through an interpreter
+
+      Chosen from                  Groups  Directly  Either way
+      Lakeside and Hillside    60,000,000  31.7950%    31.7950%
+      Hillside and Southgate   24,000,000  24.2542%    24.2542%
+      Lakeside and Southgate   40,000,000  15.3688%    15.3688%
+      More than one district  124,000,000  25.0367%    25.0367%
+      Just one district        75,990,000  86.6832%    86.6832%
+      3 districts combined    199,990,000  48.4604%    48.4604%
+      """)
+  })
+}
+
+test "between keeps the file's order in a tie, and puts pairs with no groups last" with scenarios {
+  input = """
+    district,languages,people
+    Empty,French,0
+    North,French,2
+    North,French+German,1
+    South,German,2
+    Isle,Italian,1
+    """
+  options = each("", "-d Isle -d South -d North -d Empty")
+  with_census(() => {
+    expect run_command("between - -g 3 {options}", input: input) == printed("""
+      Chance that 3 residents can all talk directly or through an interpreter
+
+      Chosen from             Groups   Directly  Either way
+      North and South              9   11.1111%    55.5556%
+      North and Isle               3    0.0000%     0.0000%
+      South and Isle               1    0.0000%     0.0000%
+      Empty and North              0        n/a         n/a
+      Empty and South              0        n/a         n/a
+      Empty and Isle               0        n/a         n/a
+      More than one district      19    5.2632%    26.3158%
+      Just one district            1  100.0000%   100.0000%
+      4 districts combined        20   10.0000%    30.0000%
+      """)
+  })
+}
+
+test "between ranks by the exact chance, where the percentages are the same" with scenarios {
+  input = """
+    district,languages,people
+    Hub,French,10000000000
+    Lower,French,10000000000
+    Lower,German,1
+    Higher,French,10000000001
+    Higher,German,1
+    """
+  with_census(() => {
+    expect run_command("between - --direct", input: input) == printed("""
+      Chance that 2 residents can all talk directly
+
+      Chosen from                                  Groups   Directly
+      Hub and Higher          100,000,000,020,000,000,000  >99.9999%
+      Hub and Lower           100,000,000,010,000,000,000  >99.9999%
+      Lower and Higher        100,000,000,030,000,000,002  >99.9999%
+      More than one district  300,000,000,060,000,000,002  >99.9999%
+      Just one district       150,000,000,015,000,000,001  >99.9999%
+      3 districts combined    450,000,000,075,000,000,003  >99.9999%
+      """)
+  })
+}
+
+test "between --by-region names the regions in their file's order" with scenarios {
+  with_regions(() => {
+    expect run_command("between c.csv --regions r.csv --by-region -r hills -r Port --direct")
+      == printed("""
+        Chance that 2 residents can all talk directly
+
+        Chosen from           Groups  Directly
+        Port and Hills            30  43.3333%
+        More than one region      30  43.3333%
+        Just one region           25  56.0000%
+        2 regions combined        55  49.0909%
+        """)
+  })
+}
+
+test "between has its last three rows even with too few people for a group" with scenarios {
+  with_census(() => {
+    expect run_command("between census.csv -g 6 --direct") == printed("""
+      Chance that 6 residents can all talk directly
+
+      Chosen from             Groups  Directly
+      North and South              0       n/a
+      More than one district       0       n/a
+      Just one district            0       n/a
+      2 districts combined         0       n/a
+      """)
+  })
+}
+
+test "between is refused for one district or one region, however often it's named" with scenarios {
+  with_regions(() => {
+    expect run_command("between c.csv --regions r.csv -d Isle -r Sea")
+      == refused(1, "between needs two or more districts, and only one is selected")
+    expect run_command("between c.csv --regions r.csv --by-region -r Hills -r hills")
+      == refused(1, "between needs two or more regions, and only one is selected")
   })
 }

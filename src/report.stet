@@ -2,11 +2,12 @@
 import big { Integer }
 import printf
 import unicode
+import ./between
 import ./census { District }
 import ./chance { Chance }
 import ./population { headcount }
 import ./reach { best_set, max_set_size, people_reached }
-import ./talk { Chances, Question }
+import ./talk { Chances, Question, Tally }
 
 pub data TooFewPeople { people: Int, needed: Int }
 
@@ -41,8 +42,8 @@ pub table Level | heading: Str | noun: Str {
 
 fn Level.combined_label(self, count: Int) -> Text { "{count} {@noun}s combined" }
 
-// A district's line in a comparison.
-data Standing { name: Text, people: Int, chances: Chances? }
+// A line in a comparison. `count` is its number of people or of groups, as it's printed.
+data Standing { name: Text, count: Text, chances: Chances? }
 
 // Lists the districts from the likeliest to talk, and then all of them pooled.
 pub fn comparison(districts: [District], question: Question, level: Level) -> Text {
@@ -55,7 +56,40 @@ pub fn comparison(districts: [District], question: Question, level: Level) -> Te
     standings.push(standing(everyone, question))
   }
 
-  var header: List<Text> = [level.heading, "People", "Directly"]
+  standings_table([level.heading, "People"], standings, question)
+}
+
+// Lists every two districts from the likeliest to talk across their line, and then the groups of
+// all the districts.
+pub fn crossings(districts: [District], question: Question, level: Level) -> Text {
+  proved require census.are_different(districts)
+
+  if districts.size < 2 { fail NothingBetween { level } }
+
+  found = between.breakdown(districts, question)
+  var standings = found.pairs.map(pair => {
+    name = "{districts[pair.first].name} and {districts[pair.second].name}"
+    tally_standing(name, pair.tally, question)
+  })
+
+  standings.sort_with((a, b) => ranks_above(a, b))
+  standings.push(tally_standing("More than one {level.noun}", found.spanning, question))
+  standings.push(tally_standing("Just one {level.noun}", found.inside, question))
+  standings.push(tally_standing(level.combined_label(districts.size), found.all, question))
+  standings_table(["Chosen from", "Groups"], standings, question)
+}
+
+pub data NothingBetween { level: Level }
+
+NothingBetween is Shown {
+  fn text(self) -> Text {
+    "between needs two or more {@level.noun}s, and only one is selected"
+  }
+}
+
+// `header` has the headings of the columns that come before the chances.
+fn standings_table(take header: List<Text>, standings: [Standing], question: Question) -> Text {
+  header.push("Directly")
   var title = "Chance that {question.size} residents can all talk directly"
   if not question.direct_only {
     header.push("Either way")
@@ -69,12 +103,16 @@ pub fn comparison(districts: [District], question: Question, level: Level) -> Te
 fn standing(district: District, question: Question) -> Standing {
   Standing {
     name: district.name,
-    people: headcount(district.population),
+    count: headcount(district.population).with_commas(),
     chances: talk.chances(district.population, question),
   }
 }
 
-// A district that's too small for a group goes below all the others.
+fn tally_standing(name: Str, tally: Tally, question: Question) -> Standing {
+  Standing { name, count: count_text(tally.groups), chances: tally.chances(question) }
+}
+
+// A line with no groups goes below all the others.
 fn ranks_above(a: Standing, b: Standing) -> Bool {
   first = a.chances else return false
   second = b.chances else return true
@@ -83,7 +121,7 @@ fn ranks_above(a: Standing, b: Standing) -> Bool {
 }
 
 fn Standing.row(self, column_count: Size) -> List<Text> {
-  var cells: List<Text> = [@name, @people.with_commas()]
+  var cells: List<Text> = [@name, @count]
   if @chances is some(found) {
     cells.push(found.direct.percent())
     if found.either_way is some(talking) { cells.push(talking.percent()) }
