@@ -49,6 +49,10 @@ fn groups_sharing_one_of(population: [Cohort], size: GroupSize, languages: [Lang
     proof resident_speakers(population, language)
     proof one_more_language(residents(population), size, languages[..at], language)
     prove languages[..at + 1] == languages[..at] + [language]
+
+    // Few languages are spoken together, so this saves most of the arithmetic.
+    if speakers.is_empty() { continue }
+
     counted_already = groups_sharing_one_of(speakers, size, languages[..at])
     total = total.add(all_groups(headcount(speakers), size)).sub(counted_already)
   }

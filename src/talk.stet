@@ -57,7 +57,10 @@ pub fn tally(population: [Cohort], question: Question) -> Tally {
   if people < size { return Tally.empty() }
 
   direct = sharing_groups(population, size)
-  interpreted = if direct_only {
+
+  // A pair has nobody else to interpret, and `talking_groups` would only count the same again.
+  proof bridging.pairs_talk_directly(residents(population))
+  interpreted = if direct_only or size == 2 {
     Integer.from_int(0)
   } else {
     talking_groups(population, size).sub(direct)

@@ -31,7 +31,7 @@ proof fn hubs_are_either_way(people: [List<Language>], size: Int) {
   }
 }
 
-proof fn pairs_talk_directly(people: [List<Language>]) {
+pub proof fn pairs_talk_directly(people: [List<Language>]) {
   claim interpreted_count(people, 2) == 0
 
   prove every pair in groups_of(people, 2, []) {
