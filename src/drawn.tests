@@ -19,13 +19,30 @@ const district_spellings: List<List<Text>> = [
   ["East", "east"],
 ]
 
+// One region has a district's name.
+const region_spellings: List<List<Text>> = [
+  ["Upper Rhône", "UPPER\u{a0}RHO\u{302}NE"],
+  ["North", "NORTH"],
+  ["Coast", "coast"],
+  ["Alps", "ALPS"],
+]
+
 // A name's position in its list, and how it was written.
 data Written { id: Int, spelling: Text }
 
 data Row { district: Written, languages: List<Written>, people: Int }
 
-// `named` is the districts on the command line, which may repeat.
-pub type Drawn { rows: List<Row>, named: List<Written>, pub readonly csv: Text }
+data RegionRow { district: Written, region: Written }
+
+// `named` and `named_regions` are those on the command line, which may repeat.
+pub type Drawn {
+  rows: List<Row>,
+  named: List<Written>,
+  pub readonly csv: Text,
+  region_rows: List<RegionRow> = [],
+  named_regions: List<Written> = [],
+  by_region: Bool = false,
+}
 
 // The cells of each line of output.
 pub type Table = List<List<Text>>
@@ -50,6 +67,31 @@ pub fn draw(seed: u32) -> Drawn {
   Drawn { rows, named, csv }
 }
 
+// The regions file lists every district, though the census may lack some, and may repeat rows.
+pub fn draw_with_regions(seed: u32, by_region: Bool) -> Drawn {
+  var sample = draw(seed), rng = random.new(~seed)
+  homes = district_spellings.map(_ => rng.below(region_spellings.size))
+  var listed = [0, 1, 2, 3] + List.filled_by(rng.below(4), _ => rng.below(homes.size))
+  rng.shuffle(edit listed)
+  sample.region_rows = listed.map(id => RegionRow {
+    district: spell(edit rng, district_spellings, id),
+    region: spell(edit rng, region_spellings, homes[id]),
+  })
+
+  sample.named_regions = List.filled_by(rng.below(2) * rng.between(1, 4), _ => {
+    spell(edit rng, region_spellings, homes[sample.rows[rng.below(sample.rows.size)].district.id])
+  })
+
+  sample.by_region = by_region
+  if by_region { sample.named = [] }
+  sample
+}
+
+pub fn Drawn.regions_csv(self) -> Text {
+  "Region,district\n"
+    + @region_rows.map(row => "{row.region.spelling},{row.district.spelling}").join("\n")
+}
+
 fn draw_row(edit rng: random.Rng) -> Row {
   ids = rng.sample([0, 1, 2, 3, 4], [0, 1, 1, 1, 2, 2, 2, 3][rng.below(8)])
   Row {
@@ -63,7 +105,14 @@ fn spell(edit rng: random.Rng, spellings: [List<Text>], id: Int) -> Written {
   Written { id, spelling: spellings[id][rng.below(spellings[id].size)] }
 }
 
-pub fn Drawn.options(self) -> Text { @named.map(district => "-d {district.spelling}").join(" ") }
+// The regions file has to be saved as regions.csv.
+pub fn Drawn.options(self) -> Text {
+  var options = @named.map(district => "-d {district.spelling}")
+  for region in @named_regions { options.push("-r '{region.spelling}'") }
+  if not @region_rows.is_empty() { options.push("--regions regions.csv") }
+  if @by_region { options.push("--by-region") }
+  options.join(" ")
+}
 
 // Splits output into lines, and those into cells, which are two or more spaces apart.
 pub fn cells(output: Str) -> Table {
@@ -76,13 +125,44 @@ pub fn cells(output: Str) -> Table {
 fn Drawn.districts(self) -> List<Written> {
   var found = List<Written>()
   for row in @rows {
-    is_wanted = @named.is_empty() or @named.any(district => district.id == row.district.id)
+    is_wanted = (@named.is_empty() and @named_regions.is_empty())
+      or @named.any(district => district.id == row.district.id)
+      or @named_regions.any(region => @is_in(row.district, region))
     if is_wanted and found.all(district => district.id != row.district.id) {
       found.push(row.district)
     }
   }
 
   found
+}
+
+fn Drawn.is_in(self, district: Written, region: Written) -> Bool {
+  @region_rows.any(row => row.district.id == district.id and row.region.id == region.id)
+}
+
+// A district or a region that a table lists.
+data Place { name: Text, residents: List<Resident> }
+
+fn Drawn.places(self) -> List<Place> {
+  if not @by_region {
+    return @districts()
+      .map(district => Place { name: district.spelling, residents: @residents([district]) })
+  }
+
+  var places = List<Place>()
+  for at, row in @region_rows {
+    is_first = @region_rows[..at].all(earlier => earlier.region.id != row.region.id)
+    districts = @districts().filter(district => @is_in(district, row.region))
+    if is_first and not districts.is_empty() {
+      places.push(Place { name: row.region.spelling, residents: @residents(districts) })
+    }
+  }
+
+  places
+}
+
+fn Drawn.noun(self) -> Text {
+  if @by_region { "region" } else { "district" }
 }
 
 fn Drawn.residents(self, districts: [Written]) -> List<Resident> {
@@ -103,8 +183,7 @@ fn Drawn.heading(self) -> Text {
 
 data Groups { all: Int, direct: Int, interpreted: Int }
 
-fn count_groups(residents: [Resident], size: Int) -> Groups {
-  groups = model.groups(residents, size)
+fn count_groups(groups: [List<Resident>]) -> Groups {
   Groups {
     all: groups.size,
     direct: groups.count(group => model.shares_a_language(group)),
@@ -122,7 +201,7 @@ fn percent(cases: Int, out_of: Int) -> Text {
 
 // Returns none if there are too few people for a group.
 pub fn Drawn.chance(self, size: Int) -> Table? {
-  Groups { all, direct, interpreted } = count_groups(@residents(@districts()), size)
+  Groups { all, direct, interpreted } = count_groups(model.groups(@residents(@districts()), size))
   if all == 0 { return none }
 
   groups = if all == 1 { "group" } else { "groups" }
@@ -140,35 +219,82 @@ fn chance_row(label: Str, cases: Int, out_of: Int) -> List<Text> {
   [label, percent(cases, out_of), cases.with_commas(), "{cases / divisor}/{out_of / divisor}"]
 }
 
-pub fn Drawn.compare(self, size: Int) -> Table {
-  districts = @districts()
-  ranked = districts.sorted_by(district => {
-    Groups { all, direct, interpreted } = count_groups(@residents([district]), size)
+// A row of `compare` or `between`, whose `count` is of people or of groups.
+data Line { name: Text, count: Int, groups: Groups }
 
-    // These fractions are small enough that floats rank them exactly.
-    if all == 0 { return (1.0, 1.0) }
-    (-F64(direct + interpreted) / F64(all), -F64(direct) / F64(all))
-  })
+fn Line.rank(self) -> (F64, F64) {
+  Groups { all, direct, interpreted } = @groups
 
-  var lines: Table = [
-    ["Chance that {size} residents can all talk directly or through an interpreter"],
-    ["District", "People", "Directly", "Either way"],
-  ]
-  for district in ranked {
-    lines.push(compare_row(district.spelling, @residents([district]), size))
-  }
-
-  if districts.size > 1 {
-    lines.push(compare_row(@name(), @residents(districts), size))
-  }
-
-  lines
+  // These fractions are small enough that floats rank them exactly.
+  if all == 0 { return (1.0, 1.0) }
+  (-F64(direct + interpreted) / F64(all), -F64(direct) / F64(all))
 }
 
-fn compare_row(name: Str, residents: [Resident], size: Int) -> List<Text> {
-  Groups { all, direct, interpreted } = count_groups(residents, size)
-  if all == 0 { return [name, "{residents.size}", "n/a", "n/a"] }
-  [name, "{residents.size}", percent(direct, all), percent(direct + interpreted, all)]
+fn Line.cells(self) -> List<Text> {
+  Groups { all, direct, interpreted } = @groups
+  if all == 0 { return [@name, @count.with_commas(), "n/a", "n/a"] }
+  [@name, @count.with_commas(), percent(direct, all), percent(direct + interpreted, all)]
+}
+
+fn title(size: Int) -> List<Text> {
+  ["Chance that {size} residents can all talk directly or through an interpreter"]
+}
+
+pub fn Drawn.compare(self, size: Int) -> Table {
+  places = @places()
+  var lines = places.map(place => compare_line(place.name, place.residents, size))
+  lines.sort_by(line => line.rank())
+  if places.size > 1 {
+    lines.push(compare_line("{places.size} {@noun()}s combined", @residents(@districts()), size))
+  }
+
+  top: Table = [
+    title(size),
+    [if @by_region { "Region" } else { "District" }, "People", "Directly", "Either way"],
+  ]
+  top + lines.map(line => line.cells())
+}
+
+fn compare_line(name: Str, residents: [Resident], size: Int) -> Line {
+  Line { name, count: residents.size, groups: count_groups(model.groups(residents, size)) }
+}
+
+// Returns none if there aren't two places.
+pub fn Drawn.between(self, size: Int) -> Table? {
+  places = @places()
+  if places.size < 2 { return none }
+
+  groups = model.groups_with_homes(places.map(place => place.residents), size)
+  var lines = List<Line>()
+  for first in 0..places.size {
+    for second in first + 1..places.size {
+      name = "{places[first].name} and {places[second].name}"
+      lines.push(
+        between_line(
+          name,
+          groups,
+          homes => homes.size == 2 and homes.has(first) and homes.has(second),
+        )
+      )
+    }
+  }
+
+  lines.sort_by(line => line.rank())
+  lines.push(between_line("More than one {@noun()}", groups, homes => homes.size > 1))
+  lines.push(between_line("Just one {@noun()}", groups, homes => homes.size == 1))
+  lines.push(between_line("{places.size} {@noun()}s combined", groups, _ => true))
+
+  top: Table = [title(size), ["Chosen from", "Groups", "Directly", "Either way"]]
+  top + lines.map(line => line.cells())
+}
+
+fn between_line(
+  name: Str,
+  groups: [(Set<Int>, List<Resident>)],
+  belongs: fn(Set<Int>) -> Bool,
+) -> Line {
+  chosen = groups.filter(group => belongs(group.0)).map(group => group.1)
+  Line { name, count: chosen.size, groups: count_groups(chosen) }
 }
 
 pub fn Drawn.reach(self) -> Table {

@@ -230,7 +230,8 @@ fn run_drawn(command: Str, sample: drawn.Drawn) -> drawn.Table? {
   }
 
   expect result.exit_code == 1 and result.stdout == ""
-  expect result.stderr.starts_with("shared-language: can't choose")
+  reason = if command.starts_with("between") { "between needs two" } else { "can't choose" }
+  expect result.stderr.starts_with("shared-language: {reason}")
   none
 }
 
@@ -242,6 +243,34 @@ test "each command prints what the model does for a drawn census" (seed: u32) wi
     for size in 2..=4 {
       expect run_drawn("chance -g {size}", sample) == sample.chance(size)
       expect run_drawn("compare -g {size}", sample) == sample.compare(size)
+    }
+  })
+}
+
+test "between prints what the model does for a drawn census" (seed: u32) with scenarios {
+  set_time_limit(120s)
+  sample = drawn.draw(seed)
+  with_census(() => {
+    for size in 2..=4 {
+      expect run_drawn("between -g {size}", sample) == sample.between(size)
+    }
+  })
+}
+
+test "each command prints what the model does for drawn regions" (seed: u32, by_region: Bool)
+    with scenarios {
+  set_time_limit(120s)
+  sample = drawn.draw_with_regions(seed, by_region)
+  with_census(() => {
+    write_file("regions.csv", sample.regions_csv())
+    for size in 2..=3 {
+      expect run_drawn("compare -g {size}", sample) == sample.compare(size)
+      expect run_drawn("between -g {size}", sample) == sample.between(size)
+    }
+
+    if not by_region {
+      expect run_drawn("chance -g 3", sample) == sample.chance(3)
+      expect run_drawn("reach", sample) == sample.reach()
     }
   })
 }
