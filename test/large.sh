@@ -34,6 +34,26 @@ test "$(grep -c '^D[0-9]' out)" = 600
 "$PROGRAM" reach - < census.csv > out
 expect_line '^ +3 +372,000,000 +34.4444% +L1 \+ L10 \+ Link$'
 
+# Ten regions of 60 districts, with each row repeated as often as in the census.
+awk -F, 'NR == 1 { print "district,region"; next } { print $1 ",R" substr($1, 2) % 10 }' \
+  census.csv > regions.csv
+
+# Each count is the pooled districts' or regions' groups, less those inside one of them.
+"$PROGRAM" between census.csv --regions regions.csv --by-region --group 4 > out
+test "$(grep -cE '^R. and R. +79,361,854,110,432,010,692,000,000,000,000 ' out)" = 45
+expect_line '^More than one region +56,630,352,648,221,280,481,140,000,000,000,000 '
+expect_line '^Just one region +56,687,036,850,720,053,459,999,730,000,000 '
+expect_line '^10 regions combined .* 1.2346% +1.4836%$'
+
+"$PROGRAM" between census.csv --regions - -r R1 < regions.csv > out
+test "$(grep -cE '^D[0-9]+ and D[0-9]+ +3,240,000,000,000 +11.8519% +11.8519%$' out)" = 1770
+expect_line '^60 districts combined +5,831,999,946,000,000 '
+
+# With just one local language, all 600 districts make 179,700 pairs in a few seconds.
+grep -E '^district|,L1[,+]' census.csv | "$PROGRAM" between - --group 3 > out
+test "$(grep -c '^D[0-9]* and D' out)" = 179700
+expect_line '^D599 and D600 +3,374,775,000,000 +100.0000% +100.0000%$'
+
 # A slip in the last row is found, though that row has nobody and its district is left out.
 for slip in Total None L1/Link; do
   status=0
