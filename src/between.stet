@@ -1,8 +1,15 @@
 // Counts the groups that cross the lines between districts, and those that don't. Those that cross
 // are what's left of the pooled people's groups, once each district's own are taken away.
-import parallel
+part proofs/between
+
+import ./bridging
 import ./census { District }
-import ./population { pooled }
+import ./counting { choices }
+import ./groups {
+  Group, Person, groups_of, has_an_interpreter, inside_groups, people_of, pooled_groups,
+  shares_a_language, spanning_groups, spans_districts, spoken_by,
+}
+import ./population { Cohort, Language, people_with, pooled, residents }
 import ./talk { Question, Tally, tally }
 
 // The groups that are drawn from the districts at these two positions, with a member from each.
@@ -13,31 +20,183 @@ pub data Pair { first: Size, second: Size, tally: Tally }
 pub data Breakdown { pairs: List<Pair>, spanning: Tally, inside: Tally, all: Tally }
 
 pub fn breakdown(districts: [District], question: Question) -> Breakdown {
+  spec size = question.size
   proved require census.are_different(districts)
+  claim every pair in result.pairs { is_right(pair, districts, question) }
+  claim lists_every_two(result.pairs, districts.size)
+  claim result.spanning.counts(spanning_groups(districts, size), question)
+  claim result.inside.counts(inside_groups(districts, size), question)
 
-  own = parallel.map(districts, district => tally(district.population, question))
-  pairs = parallel.map(every_two(districts.size), ((first, second)) => {
-    both = tally(pooled([districts[first].population, districts[second].population]), question)
-    Pair { first, second, tally: both.minus(own[first]).minus(own[second]) }
-  })
+  // No group is lost or is under both, and the whole is what `chance` counts.
+  claim is_sum(result.all, result.spanning, result.inside)
+  claim result.all.counts(pooled_groups(census.combined(districts).population, size), question)
 
-  var inside = Tally.empty()
-  for district_tally in own { inside = inside.plus(district_tally) }
+  own = own_tallies(districts, question)
+  pairs = every_pair(districts, own, question)
+  inside = total_inside(districts, own, question)
+  everyone = census.combined(districts).population
 
   // Two districts' people have been pooled already, and counting them again could take minutes.
-  all = if pairs is [only] {
-    only.tally.plus(inside)
-  } else {
-    tally(census.combined(districts).population, question)
+  if districts.size == 2 {
+    spanning = pairs[0].tally
+    all = spanning.plus(inside)
+    prove is_right(pairs[0], districts, question)
+    prove districts == [districts[0], districts[1]]
+    proof tallies_split(everyone, districts, question, all, spanning, inside)
+    return Breakdown { pairs, spanning, inside, all }
   }
 
-  Breakdown { pairs, spanning: all.minus(inside), inside, all }
+  all = tally(everyone, question)
+  spanning = all.minus(inside)
+  proof tallies_split(everyone, districts, question, all, spanning, inside)
+  Breakdown { pairs, spanning, inside, all }
+}
+
+pub spec fn is_right(pair: Pair, districts: [District], question: Question) -> Bool {
+  pair.first < pair.second < districts.size
+    and pair.tally.counts(
+      spanning_groups([districts[pair.first], districts[pair.second]], question.size),
+      question,
+    )
+}
+
+pub spec fn is_sum(whole: Tally, a: Tally, b: Tally) -> Bool {
+  whole.groups.value() == a.groups.value() + b.groups.value()
+    and whole.direct.value() == a.direct.value() + b.direct.value()
+    and whole.interpreted.value() == a.interpreted.value() + b.interpreted.value()
+}
+
+pub spec fn lists_every_two(pairs: [Pair], count: Int) -> Bool {
+  every second in 0..count {
+    every first in 0..second {
+      any pair in pairs { pair.first == first and pair.second == second }
+    }
+  }
+}
+
+// Each district has the tally of its own groups.
+spec fn are_own(own: [Tally], districts: [District], question: Question) -> Bool {
+  own.size == districts.size and every at, district in districts {
+    own[at].counts(pooled_groups(district.population, question.size), question)
+  }
+}
+
+fn own_tallies(districts: [District], question: Question) -> List<Tally> {
+  claim are_own(result, districts, question)
+
+  var own = List.filled(districts.size, Tally.empty())
+  own.parallel_each((at, edit found) => {
+    invariant own.size == districts.size
+    invariant every done in 0..at {
+      own[done].counts(pooled_groups(districts[done].population, question.size), question)
+    }
+
+    found = tally(districts[at].population, question)
+  })
+
+  own
+}
+
+fn total_inside(districts: [District], own: [Tally], question: Question) -> Tally {
+  claim if are_own(own, districts, question) {
+    result.counts(inside_groups(districts, question.size), question)
+  }
+
+  var total = Tally.empty()
+  for at, added in own {
+    invariant if are_own(own, districts, question) {
+      total.counts(inside_groups(districts[..at], question.size), question)
+    }
+
+    spec before = total
+    total = total.plus(added)
+    prove if are_own(own, districts, question) {
+      total.counts(inside_groups(districts[..at + 1], question.size), question)
+    } by {
+      tallies_grow(districts[..at], districts[at], question, before, added, total)
+      prove districts[..at + 1] == districts[..at] + [districts[at]]
+    }
+  }
+
+  total
+}
+
+fn every_pair(districts: [District], own: [Tally], question: Question) -> List<Pair> {
+  proved require are_own(own, districts, question)
+  claim every pair in result { is_right(pair, districts, question) }
+  claim lists_every_two(result, districts.size)
+
+  positions = every_two(districts.size)
+  var pairs = positions.map(((first, second)) => Pair { first, second, tally: Tally.empty() })
+  pairs.parallel_each((at, edit pair) => {
+    invariant pairs.size == positions.size
+    invariant every k, each_pair in pairs {
+      each_pair.first == positions[k].0 and each_pair.second == positions[k].1
+    }
+
+    invariant every done in 0..at { is_right(pairs[done], districts, question) }
+
+    (first, second) = positions[at]
+    pair.tally = across(districts[first], districts[second], own[first], own[second], question)
+  })
+
+  pairs
+}
+
+// Counts the groups that have a member from each of two districts, given each one's own groups.
+fn across(a: District, b: District, in_a: Tally, in_b: Tally, question: Question) -> Tally {
+  spec is_given = in_a.counts(pooled_groups(a.population, question.size), question)
+    and in_b.counts(pooled_groups(b.population, question.size), question)
+  claim if is_given {
+    result.counts(spanning_groups([a, b], question.size), question)
+  }
+
+  both = pooled([a.population, b.population])
+  all = tally(both, question)
+  inside = in_a.plus(in_b)
+  spanning = all.minus(inside)
+  prove if is_given {
+    spanning.counts(spanning_groups([a, b], question.size), question)
+  } by {
+    tallies_grow([], a, question, Tally.empty(), in_a, in_a)
+    tallies_grow([a], b, question, in_a, in_b, inside)
+    tallies_split(both, [a, b], question, all, spanning, inside)
+  }
+
+  spanning
 }
 
 fn every_two(count: Size) -> List<(Size, Size)> {
+  claim every two in result { two.0 < two.1 < count }
+  claim every second in 0..count {
+    every first in 0..second {
+      any two in result { two.0 == first and two.1 == second }
+    }
+  }
+
   var found = List<(Size, Size)>()
   for first in 0..count {
-    for second in first + 1..count { found.push((first, second)) }
+    invariant every two in found { two.0 < two.1 < count }
+    invariant every a in 0..first {
+      every b in a + 1..count {
+        any two in found { two.0 == a and two.1 == b }
+      }
+    }
+
+    for second in first + 1..count {
+      invariant every two in found { two.0 < two.1 < count }
+      invariant every a in 0..first {
+        every b in a + 1..count {
+          any two in found { two.0 == a and two.1 == b }
+        }
+      }
+
+      invariant every b in first + 1..second {
+        any two in found { two.0 == first and two.1 == b }
+      }
+
+      found.push((first, second))
+    }
   }
 
   found

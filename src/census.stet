@@ -70,7 +70,7 @@ spec fn may_be_a_language(name: Text) -> Bool {
   not slips.looks_like_total(name_key(name)) and not slips.is_placeholder(name_key(name))
 }
 
-spec fn has_no_repeats(names: [Text]) -> Bool {
+pub spec fn has_no_repeats(names: [Text]) -> Bool {
   every later in 0..names.size {
     every earlier in 0..later { not same_name(names[earlier], names[later]) }
   }

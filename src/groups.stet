@@ -1,7 +1,8 @@
 // What the counts mean: every group is listed, and those that can talk are counted. Only claims use
 // this. A person is the list of languages that they speak.
+import ./census { District }
 import ./counting { choices }
-import ./population { Language }
+import ./population { Cohort, Language, residents }
 
 // Lists each way to fill the seats with different people, beside any who are seated already. The
 // last person is either left out, or takes one seat.
@@ -48,4 +49,50 @@ pub spec fn direct_count(people: [List<Language>], size: Int) -> Int {
 pub spec fn interpreted_count(people: [List<Language>], size: Int) -> Int {
   groups_of(people, size, [])
     .count(group => has_an_interpreter(group) and not shares_a_language(group))
+}
+
+pub type Group = List<List<Language>>
+
+// Every group of this size that can be chosen from the population.
+pub spec fn pooled_groups(population: [Cohort], size: Int) -> [Group] {
+  groups_of(residents(population), size, [])
+}
+
+// A person, with the position of the district that they live in.
+pub spec data Person { home: Int, languages: List<Language> }
+
+pub spec fn people_of(districts: [District]) -> [Person] {
+  claim every person in result { 0 <= person.home < districts.size }
+  claim every person in result {
+    any district in districts {
+      any cohort in district.population { cohort.languages == person.languages }
+    }
+  }
+
+  last = districts.last() else return []
+  others = districts[..districts.size - 1]
+  people_of(others)
+    + residents(last.population).map(languages => Person { home: others.size, languages })
+}
+
+pub spec fn spoken_by(group: [Person]) -> Group { group.map(member => member.languages) }
+
+pub spec fn spans_districts(group: [Person]) -> Bool {
+  any a in group {
+    any b in group { a.home != b.home }
+  }
+}
+
+// The groups of these districts' people that have members from two or more of them.
+pub spec fn spanning_groups(districts: [District], size: Int) -> [Group] {
+  groups_of(people_of(districts), size, [])
+    .filter(group => spans_districts(group))
+    .map(group => spoken_by(group))
+}
+
+// All their other groups, each of which is wholly inside one district.
+pub spec fn inside_groups(districts: [District], size: Int) -> [Group] {
+  groups_of(people_of(districts), size, [])
+    .filter(group => not spans_districts(group))
+    .map(group => spoken_by(group))
 }

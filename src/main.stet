@@ -75,6 +75,8 @@ fn read_file(file: cli.FileOrDash) -> List<u8> { io.reader_or_stdin(file.path())
 
 // Returns the districts that the options select, or with --by-region, their regions.
 fn select(whole: census.Census, options: Options) -> List<District> {
+  claim if succeeds { census.are_different(result) }
+
   file = options.regions_file else return whole.select(options.districts)
   known = regions.parse(read_file(file), whole.districts)
   selected =

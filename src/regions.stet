@@ -1,13 +1,24 @@
 // Reads which region each district is in, from CSV with the columns district and region.
+part proofs/regions
+
 import unicode
-import ./census { District }
+import ./census { District, are_different, has_no_repeats, same_name }
 import ./naming { is_blank, name_key }
-import ./population
+import ./population { Cohort, Language, people_with }
 import ./sheet
 
 // `names` has each region's first spelling, in the order of the file. `by_district` takes a
 // district's `name_key` to its region's position there.
 pub type Regions { names: List<Text>, by_district: Map<Text, Size> }
+  claim has_no_repeats(@names)
+  claim every _, at in @by_district { at < @names.size }
+
+// Says that the district is in the region, however either is spelled.
+pub spec fn Regions.puts(self, district: Text, region: Text) -> Bool {
+  @by_district.get(name_key(district)) is some(at)
+    and at < @names.size
+    and same_name(@names[at], region)
+}
 
 pub type InvalidRegions =
   | not_a_sheet(sheet.InvalidSheet)
@@ -61,8 +72,36 @@ fn parse_rows(bytes: [u8]) -> List<Row> {
 }
 
 fn tabulate(rows: [Row]) -> Regions {
+  claim succeeds == every a in rows {
+    every b in rows {
+      if same_name(a.district, b.district) { same_name(a.region, b.region) }
+    }
+  }
+
+  claim if succeeds {
+    every row in rows { result.puts(row.district, row.region) }
+  }
+
+  claim if succeeds {
+    every key, _ in result.by_district {
+      any row in rows { name_key(row.district) == key }
+    }
+  }
+
   var names = List<Text>(), by_region = Map<Text, Size>(), by_district = Map<Text, Size>()
-  for row in rows {
+  for done, row in rows {
+    invariant every key, at in by_region { at < names.size and name_key(names[at]) == key }
+    invariant every at, name in names { by_region.get(name_key(name)) == at }
+    invariant every _, at in by_district { at < names.size }
+    invariant every seen in rows[..done] {
+      by_district.get(name_key(seen.district)) is some(at)
+        and by_region.get(name_key(seen.region)) == at
+    }
+
+    invariant every key, _ in by_district {
+      any seen in rows[..done] { name_key(seen.district) == key }
+    }
+
     position = by_region.get_or_insert(name_key(row.region), names.size)
     if position == names.size { names.push(row.region) }
 
@@ -89,29 +128,130 @@ UnknownRegion is Shown {
 // Returns the names of the districts that are in these regions. A region that has none of them is
 // unknown, since naming no districts would select them all.
 pub fn Regions.district_names(self, wanted: [Text], districts: [District]) -> List<Text> {
-  keys = @names.map(name => name_key(name))
-  positions = districts.map(district => @position(district.name))
-  var found = List<Text>()
-  for name in wanted {
-    region = keys.find(name_key(name))
-    if region is none or not positions.has(region) { fail UnknownRegion { name } }
-    for at, district in districts {
-      if positions[at] == region { found.push(district.name) }
+  claim succeeds == every region in wanted {
+    any district in districts { @puts(district.name, region) }
+  }
+
+  claim if succeeds {
+    every district in districts {
+      result.has(district.name) == any region in wanted { @puts(district.name, region) }
     }
   }
 
-  found
+  claim if succeeds {
+    every name in result {
+      any district in districts { district.name == name }
+    }
+  }
+
+  keys = @names.map(name => name_key(name))
+  homes = districts.map(district => @position(district.name))
+  chosen = wanted.map(name => keys.find(name_key(name)))
+  prove every at, district in districts {
+    every given, name in wanted {
+      @puts(district.name, name) == (chosen[given] is not none and chosen[given] == homes[at])
+    }
+  }
+
+  if chosen.find_where(region => region is none or not homes.has(region)) is some(at) {
+    fail UnknownRegion { name: wanted[at] }
+  }
+
+  prove every district in districts {
+    chosen.has(@position(district.name)) == any region in wanted { @puts(district.name, region) }
+  }
+
+  districts.map(district => district.name).filter(name => chosen.has(@position(name)))
+}
+
+// The number of these districts' people who speak exactly this combination of languages.
+pub spec fn people_in(districts: [District], languages: [Language]) -> Int {
+  districts.sum(district => people_with(district.population, languages))
 }
 
 // Returns the regions that these districts are in, in the order of the file, each with the people
 // of its districts pooled.
 pub fn Regions.pool(self, districts: [District]) -> List<District> {
-  by_region = districts.group_by(district => {
-    @position(district.name) else panic("`parse` found a region for each district")
+  // A district that was pooled with itself would have its people paired with themselves.
+  proved require are_different(districts)
+  claim are_different(result)
+  claim every district in districts {
+    any region in result { @puts(district.name, region.name) }
+  }
+
+  claim every region in result {
+    any district in districts { @puts(district.name, region.name) }
+  }
+
+  claim every region in result {
+    every languages: List<Language> {
+      people_with(region.population, languages)
+        == people_in(districts.filter(district => @puts(district.name, region.name)), languages)
+    }
+  }
+
+  // Nobody is lost or counted twice.
+  claim every languages: List<Language> {
+    people_in(result, languages) == people_in(districts, languages)
+  }
+
+  members = districts.map(district => Member {
+    region: @position(district.name) else panic("`parse` found a region for each district"),
+    population: district.population,
   })
 
-  by_region.entry_list().sorted_by(entry => entry.key).map(entry => District {
-    name: @names[entry.key],
-    population: population.pooled(entry.value.map(district => district.population)),
-  })
+  by_region = members.group_by(member => member.region)
+  entries = by_region.entry_list().sorted_by(entry => entry.key)
+  prove are_members(self, members, districts)
+  prove every entry in entries {
+    entry.value.size > 0 and entry.value == members.filter(member => member.region == entry.key)
+  }
+
+  prove every entry in entries {
+    any member in members { member.region == entry.key }
+  }
+
+  prove every member in members {
+    any entry in entries { member.region == entry.key }
+  }
+
+  prove entries.all_distinct(entry => entry.key)
+
+  pooled = entries.map(entry => @pool_one(entry.key, entry.value))
+  prove every at, region in pooled { is_made_of(self, region, entries[at].key, entries[at].value) }
+  prove every later in 0..pooled.size {
+    every earlier in 0..later {
+      entries[earlier].key != entries[later].key
+        and not same_name(pooled[earlier].name, pooled[later].name)
+    }
+  }
+
+  prove every at, region in pooled {
+    every languages: List<Language> {
+      people_with(region.population, languages)
+        == people_in(districts.filter(district => @puts(district.name, region.name)), languages)
+    }
+  } by {
+    members_are_districts(self, members, districts, entries[at].key, languages)
+  }
+
+  prove every languages: List<Language> {
+    people_in(pooled, languages) == people_in(districts, languages)
+  } by {
+    nobody_is_lost(self, districts, members, by_region, entries, pooled, languages)
+  }
+
+  pooled
+}
+
+// A district's people, and the position of its region.
+data Member { region: Size, population: List<Cohort> }
+
+fn Regions.pool_one(self, at: Size, members: [Member]) -> District {
+  claim is_made_of(self, result, at, members)
+
+  District {
+    name: @names[at],
+    population: population.pooled(members.map(member => member.population)),
+  }
 }

@@ -67,6 +67,7 @@ pub fn crossings(districts: [District], question: Question, level: Level) -> Tex
   if districts.size < 2 { fail NothingBetween { level } }
 
   found = between.breakdown(districts, question)
+  proof between.all_are_possible(found, districts, question)
   var standings = found.pairs.map(pair => {
     name = "{districts[pair.first].name} and {districts[pair.second].name}"
     tally_standing(name, pair.tally, question)
@@ -109,6 +110,8 @@ fn standing(district: District, question: Question) -> Standing {
 }
 
 fn tally_standing(name: Str, tally: Tally, question: Question) -> Standing {
+  proved require tally.is_possible()
+
   Standing { name, count: count_text(tally.groups), chances: tally.chances(question) }
 }
 

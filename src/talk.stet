@@ -4,7 +4,9 @@ import cli
 import ./bridging { talking_groups }
 import ./chance { Chance }
 import ./counting { GroupSize, all_groups, choices }
-import ./groups { direct_count, interpreted_count }
+import ./groups {
+  Group, direct_count, has_an_interpreter, interpreted_count, pooled_groups, shares_a_language,
+}
 import ./population { Cohort, headcount, residents }
 import ./sharing { sharing_groups }
 
@@ -45,6 +47,32 @@ pub fn chances(population: [Cohort], question: Question) -> Chances? {
 // only through an interpreter. The last is 0 if that wasn't asked.
 pub data Tally { groups: Integer, direct: Integer, interpreted: Integer }
 
+// Says that this is the right tally of these groups.
+pub spec fn Tally.counts(self, groups: [Group], question: Question) -> Bool {
+  through_one = groups.count(group => has_an_interpreter(group) and not shares_a_language(group))
+  @groups.value() == groups.size
+    and @direct.value() == groups.count(group => shares_a_language(group))
+    and @interpreted.value() == if question.direct_only { 0 } else { through_one }
+}
+
+// No more groups can talk than there are.
+pub spec fn Tally.is_possible(self) -> Bool {
+  0 <= @direct.value()
+    and 0 <= @interpreted.value()
+    and @direct.value() + @interpreted.value() <= @groups.value()
+}
+
+pub proof fn right_is_possible(tally: Tally, groups: [Group], question: Question) {
+  require tally.counts(groups, question)
+  claim tally.is_possible()
+
+  counts_overlap(
+    groups,
+    group => shares_a_language(group),
+    group => has_an_interpreter(group) and not shares_a_language(group),
+  )
+}
+
 pub fn Tally.empty() -> Tally {
   zero = Integer.from_int(0)
   Tally { groups: zero, direct: zero, interpreted: zero }
@@ -52,6 +80,9 @@ pub fn Tally.empty() -> Tally {
 
 // Counts all the groups that can be chosen from the population.
 pub fn tally(population: [Cohort], question: Question) -> Tally {
+  claim result.counts(pooled_groups(population, question.size), question)
+  claim result.is_possible()
+
   Question { size, direct_only } = question
   people = headcount(population)
   if people < size { return Tally.empty() }
@@ -71,8 +102,20 @@ pub fn tally(population: [Cohort], question: Question) -> Tally {
 
 // Returns none if there are no groups.
 pub fn Tally.chances(self, question: Question) -> Chances? {
-  proved require 0 <= @direct.value(), 0 <= @interpreted.value()
-  proved require @direct.value() + @interpreted.value() <= @groups.value()
+  spec possible = @groups.value()
+  proved require @is_possible()
+  claim (result is none) == (possible == 0)
+  claim if result is some(found) { found.direct.is_exactly(@direct.value(), possible) }
+  claim if result is some(found) {
+    if question.direct_only {
+      found.interpreted is none and found.either_way is none
+    } else {
+      found.interpreted is some(interpreted)
+        and interpreted.is_exactly(@interpreted.value(), possible)
+        and found.either_way is some(either_way)
+        and either_way.is_exactly(@direct.value() + @interpreted.value(), possible)
+    }
+  }
 
   if @groups.is_zero() { return none }
 

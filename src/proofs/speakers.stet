@@ -3,7 +3,7 @@
 part of bridging
 
 // A hub can talk to every member, and that includes themselves if they speak any language.
-spec fn has_speaking_hub(group: [List<Language>]) -> Bool {
+pub spec fn has_speaking_hub(group: [List<Language>]) -> Bool {
   opaque
   any hub in group {
     every member in group { can_talk(hub, member) }
@@ -14,7 +14,7 @@ spec fn speaking_hub_count(people: [List<Language>], seats: Int, seated: [List<L
   groups_of(people, seats, seated).count(group => has_speaking_hub(group))
 }
 
-proof fn hub_is_either_way(group: [List<Language>]) {
+pub proof fn hub_is_either_way(group: [List<Language>]) {
   require group.size >= 2
   claim has_speaking_hub(group) == (shares_a_language(group) or has_an_interpreter(group))
 }

@@ -1,0 +1,404 @@
+// Why taking each district's own groups from the pooled people's leaves just those that span two or
+// more districts.
+part of between
+
+// The three sorts of group that a Tally counts.
+type Sort = all | direct | interpreted
+
+spec fn is_of(sort: Sort, group: Group) -> Bool {
+  match sort {
+    :all => true
+    :direct => shares_a_language(group)
+    :interpreted => has_an_interpreter(group) and not shares_a_language(group)
+  }
+}
+
+spec fn number(groups: [Group], sort: Sort) -> Int { groups.count(group => is_of(sort, group)) }
+
+spec fn seatings(people: [List<Language>], seats: Int, seated: Group, sort: Sort) -> Int {
+  number(groups_of(people, seats, seated), sort)
+}
+
+proof fn same_members_same_sort(a: Group, b: Group, sort: Sort) {
+  require a.size >= 2, b.size >= 2
+  require every member in a { b.has(member) }, every member in b { a.has(member) }
+  claim is_of(sort, a) == is_of(sort, b)
+
+  bridging.hub_is_either_way(a)
+  bridging.hub_is_either_way(b)
+  prove shares_a_language(a) == shares_a_language(b)
+  prove bridging.has_speaking_hub(a) == bridging.has_speaking_hub(b)
+}
+
+// The last person is either left out, or takes a seat.
+proof fn seat_last(
+  people: [List<Language>],
+  last: List<Language>,
+  seats: Int,
+  seated: Group,
+  sort: Sort,
+) {
+  claim seatings(people + [last], seats, seated, sort)
+    == seatings(people, seats, seated, sort) + seatings(people, seats - 1, seated + [last], sort)
+
+  prove choices(people.size, -1) == 0
+}
+
+// The order of those who are seated doesn't matter.
+proof fn reseat(people: [List<Language>], seats: Int, a: Group, b: Group, sort: Sort) {
+  require a.size + seats >= 2, a.size == b.size
+  require every member in a { b.has(member) }, every member in b { a.has(member) }
+  claim seatings(people, seats, a, sort) == seatings(people, seats, b, sort)
+
+  if seats == 0 {
+    same_members_same_sort(a, b, sort)
+  } else if people.last() is some(last) {
+    others = people[..people.size - 1]
+    reseat(others, seats, a, b, sort)
+    reseat(others, seats - 1, a + [last], b + [last], sort)
+  }
+}
+
+// Anyone, and not just the last person, is either left out or takes a seat.
+proof fn single_out(
+  before: [List<Language>],
+  person: List<Language>,
+  after: [List<Language>],
+  seats: Int,
+  seated: Group,
+  sort: Sort,
+) {
+  require seated.size + seats >= 2
+  claim seatings(before + [person] + after, seats, seated, sort)
+    == seatings(before + after, seats, seated, sort)
+      + seatings(before + after, seats - 1, seated + [person], sort)
+  decreases after.size
+
+  if after.last() is some(last) {
+    others = after[..after.size - 1]
+    single_out(before, person, others, seats, seated, sort)
+    single_out(before, person, others, seats - 1, seated + [last], sort)
+    reseat(before + others, seats - 2, seated + [last] + [person], seated + [person] + [last], sort)
+    seat_last(before + [person] + others, last, seats, seated, sort)
+    seat_last(before + others, last, seats, seated, sort)
+    seat_last(before + others, last, seats - 1, seated + [person], sort)
+    prove before + [person] + after == before + [person] + others + [last]
+    prove before + after == before + others + [last]
+  } else {
+    seat_last(before, person, seats, seated, sort)
+  }
+}
+
+// Pooling puts people in another order, which changes no count.
+proof fn reorder(a: [List<Language>], b: [List<Language>], seats: Int, seated: Group, sort: Sort) {
+  require seated.size + seats >= 2
+  require is_permutation(a, b)
+  claim seatings(a, seats, seated, sort) == seatings(b, seats, seated, sort)
+  decreases a.size
+
+  if a.last() is some(last) {
+    count_of_positive(a, last)
+    count_of_positive(b, last)
+    permutation_count_of(a, b, last)
+    prove b.has(last)
+    if b.find(last) is some(at) {
+      others = a[..a.size - 1]
+      rest = b[..at] + b[at + 1..]
+      prove b == b[..at] + [last] + b[at + 1..]
+      prove a == others + [last]
+      prove every person in others + rest { others.count_of(person) == rest.count_of(person) } by {
+        permutation_count_of(a, b, person)
+      }
+
+      single_out(b[..at], last, b[at + 1..], seats, seated, sort)
+      seat_last(others, last, seats, seated, sort)
+      reorder(others, rest, seats, seated, sort)
+      reorder(others, rest, seats - 1, seated + [last], sort)
+    }
+  } else if b.last() is some(last) {
+    // This can't happen, since that person isn't in `a`.
+    permutation_count_of(a, b, last)
+    count_of_positive(b, last)
+  }
+}
+
+proof fn count_residents(population: [Cohort], person: List<Language>) {
+  claim residents(population).count_of(person) == people_with(population, person)
+
+  if population.last() is some(last) {
+    count_residents(population[..population.size - 1], person)
+    count_copies(last.languages, last.people, person)
+  }
+}
+
+proof fn count_copies(languages: List<Language>, people: Int, person: List<Language>) {
+  require people >= 0
+  claim range_list(0, people).map(_ => languages).count_of(person)
+    == if languages == person { people } else { 0 }
+}
+
+proof fn count_people(districts: [District], person: List<Language>) {
+  claim spoken_by(people_of(districts)).count_of(person)
+    == districts.sum(district => people_with(district.population, person))
+
+  if districts.last() is some(last) {
+    others = districts[..districts.size - 1]
+    count_people(others, person)
+    count_residents(last.population, person)
+    prove spoken_by(people_of(districts))
+      == spoken_by(people_of(others)) + residents(last.population)
+  }
+}
+
+// Counts the ways to fill the seats that span districts, or else those that don't.
+spec fn seatings_by_span(
+  people: [Person],
+  seats: Int,
+  seated: [Person],
+  spanning: Bool,
+  sort: Sort,
+) -> Int {
+  groups_of(people, seats, seated)
+    .count(group => spans_districts(group) == spanning and is_of(sort, spoken_by(group)))
+}
+
+proof fn spanning_or_inside(people: [Person], seats: Int, seated: [Person], sort: Sort) {
+  claim seatings(spoken_by(people), seats, spoken_by(seated), sort)
+    == seatings_by_span(people, seats, seated, true, sort)
+      + seatings_by_span(people, seats, seated, false, sort)
+
+  if seats != 0 and people.last() is some(last) {
+    others = people[..people.size - 1]
+    spanning_or_inside(others, seats, seated, sort)
+    spanning_or_inside(others, seats - 1, seated + [last], sort)
+    prove spoken_by(people) == spoken_by(others) + [last.languages]
+    prove spoken_by(seated + [last]) == spoken_by(seated) + [last.languages]
+    seat_last(spoken_by(others), last.languages, seats, spoken_by(seated), sort)
+  }
+}
+
+// Someone who's seated can't make a group of one district with people from elsewhere.
+proof fn strangers_span(
+  people: [Person],
+  seats: Int,
+  seated: [Person],
+  member: Person,
+  sort: Sort,
+) {
+  require seated.has(member), every person in people { person.home != member.home }
+  require seats != 0 or spans_districts(seated)
+  claim seatings_by_span(people, seats, seated, false, sort) == 0
+
+  if seats != 0 and people.last() is some(last) {
+    others = people[..people.size - 1]
+    prove (seated + [last]).has(member) and (seated + [last]).has(last)
+    strangers_span(others, seats, seated, member, sort)
+    strangers_span(others, seats - 1, seated + [last], member, sort)
+  }
+}
+
+// A district's people add their own groups to those inside one district, and no others.
+proof fn one_more_district(
+  earlier: [Person],
+  added: [Person],
+  home: Int,
+  seats: Int,
+  seated: [Person],
+  sort: Sort,
+) {
+  require every person in earlier { person.home != home }
+  require every person in added { person.home == home },
+    every person in seated { person.home == home }
+  require seated.size + seats > 0
+  claim seatings_by_span(earlier + added, seats, seated, false, sort)
+    == seatings(spoken_by(added), seats, spoken_by(seated), sort)
+      + if seated.is_empty() { seatings_by_span(earlier, seats, seated, false, sort) } else { 0 }
+  decreases added.size
+
+  if seats == 0 {
+    prove not spans_districts(seated)
+  } else if added.last() is some(last) {
+    others = added[..added.size - 1]
+    one_more_district(earlier, others, home, seats, seated, sort)
+    one_more_district(earlier, others, home, seats - 1, seated + [last], sort)
+    prove earlier + added == earlier + others + [last]
+    prove seatings_by_span(earlier + added, seats, seated, false, sort)
+      == seatings_by_span(earlier + others, seats, seated, false, sort)
+        + seatings_by_span(earlier + others, seats - 1, seated + [last], false, sort)
+    prove spoken_by(added) == spoken_by(others) + [last.languages]
+    prove spoken_by(seated + [last]) == spoken_by(seated) + [last.languages]
+    seat_last(spoken_by(others), last.languages, seats, spoken_by(seated), sort)
+  } else if seated.last() is some(member) {
+    strangers_span(earlier, seats, seated, member, sort)
+  }
+}
+
+proof fn inside_each(districts: [District], size: Int, sort: Sort) {
+  require size > 0
+  claim seatings_by_span(people_of(districts), size, [], false, sort)
+    == districts.sum(district => seatings(residents(district.population), size, [], sort))
+
+  if districts.last() is some(last) {
+    others = districts[..districts.size - 1]
+    added = residents(last.population).map(languages => Person { home: others.size, languages })
+    inside_each(others, size, sort)
+    prove spoken_by(added) == residents(last.population)
+    one_more_district(people_of(others), added, others.size, size, [], sort)
+  }
+}
+
+proof fn listed_by_span(groups: [List<Person>], sort: Sort) {
+  claim number(groups.filter(group => spans_districts(group)).map(group => spoken_by(group)), sort)
+    == groups.count(group => spans_districts(group) == true and is_of(sort, spoken_by(group)))
+  claim number(
+    groups.filter(group => not spans_districts(group)).map(group => spoken_by(group)),
+    sort,
+  ) == groups.count(group => spans_districts(group) == false and is_of(sort, spoken_by(group)))
+
+  if groups.size > 0 { listed_by_span(groups[..groups.size - 1], sort) }
+}
+
+spec fn is_pool_of(pool: [Cohort], districts: [District]) -> Bool {
+  every languages: List<Language> {
+    people_with(pool, languages)
+      == districts.sum(district => people_with(district.population, languages))
+  }
+}
+
+proof fn same_people(pool: [Cohort], districts: [District]) {
+  spec pooled = residents(pool)
+  spec listed = spoken_by(people_of(districts))
+
+  require is_pool_of(pool, districts)
+
+  claim is_permutation(pooled, listed)
+
+  prove every cohort: Cohort {
+    pooled.count_of(cohort.languages) == listed.count_of(cohort.languages)
+  } by {
+    count_residents(pool, cohort.languages)
+    count_people(districts, cohort.languages)
+  }
+
+  prove every person in pooled { pooled.count_of(person) == listed.count_of(person) }
+  prove every person in people_of(districts) {
+    pooled.count_of(person.languages) == listed.count_of(person.languages)
+  }
+
+  prove every person in listed { pooled.count_of(person) == listed.count_of(person) }
+}
+
+proof fn pool_splits(pool: [Cohort], districts: [District], size: Int, sort: Sort) {
+  require size >= 2, is_pool_of(pool, districts)
+  claim seatings(residents(pool), size, [], sort)
+    == number(spanning_groups(districts, size), sort) + number(inside_groups(districts, size), sort)
+
+  same_people(pool, districts)
+  reorder(residents(pool), spoken_by(people_of(districts)), size, [], sort)
+  spanning_or_inside(people_of(districts), size, [], sort)
+  listed_by_span(groups_of(people_of(districts), size, []), sort)
+}
+
+// Says that the tally has this many groups of each sort.
+spec fn has_numbers(
+  tally: Tally,
+  question: Question,
+  all: Int,
+  direct: Int,
+  interpreted: Int,
+) -> Bool {
+  tally.groups.value() == all
+    and tally.direct.value() == direct
+    and tally.interpreted.value() == if question.direct_only { 0 } else { interpreted }
+}
+
+proof fn by_sort(tally: Tally, groups: [Group], question: Question) {
+  claim tally.counts(groups, question) == has_numbers(
+    tally,
+    question,
+    number(groups, :all),
+    number(groups, :direct),
+    number(groups, :interpreted),
+  )
+
+  prove number(groups, :all) == groups.size
+  prove number(groups, :direct) == groups.count(group => shares_a_language(group))
+  prove number(groups, :interpreted)
+    == groups.count(group => has_an_interpreter(group) and not shares_a_language(group))
+}
+
+// If the groups inside one district are counted rightly, then either of the other counts gives the
+// third.
+proof fn tallies_split(
+  pool: [Cohort],
+  districts: [District],
+  question: Question,
+  all: Tally,
+  spanning: Tally,
+  inside: Tally,
+) {
+  require is_pool_of(pool, districts), is_sum(all, spanning, inside)
+  require inside.counts(inside_groups(districts, question.size), question)
+  claim all.counts(pooled_groups(pool, question.size), question)
+    == spanning.counts(spanning_groups(districts, question.size), question)
+
+  by_sort(all, pooled_groups(pool, question.size), question)
+  by_sort(spanning, spanning_groups(districts, question.size), question)
+  by_sort(inside, inside_groups(districts, question.size), question)
+  pool_splits(pool, districts, question.size, :all)
+  pool_splits(pool, districts, question.size, :direct)
+  pool_splits(pool, districts, question.size, :interpreted)
+}
+
+proof fn inside_grows(districts: [District], added: District, size: Int, sort: Sort) {
+  require size > 0
+  claim number(inside_groups(districts + [added], size), sort)
+    == number(inside_groups(districts, size), sort)
+      + number(pooled_groups(added.population, size), sort)
+
+  inside_each(districts, size, sort)
+  inside_each(districts + [added], size, sort)
+  listed_by_span(groups_of(people_of(districts), size, []), sort)
+  listed_by_span(groups_of(people_of(districts + [added]), size, []), sort)
+}
+
+proof fn tallies_grow(
+  districts: [District],
+  added: District,
+  question: Question,
+  before: Tally,
+  own: Tally,
+  after: Tally,
+) {
+  require before.counts(inside_groups(districts, question.size), question)
+  require own.counts(pooled_groups(added.population, question.size), question)
+  require is_sum(after, before, own)
+  claim after.counts(inside_groups(districts + [added], question.size), question)
+
+  by_sort(before, inside_groups(districts, question.size), question)
+  by_sort(own, pooled_groups(added.population, question.size), question)
+  by_sort(after, inside_groups(districts + [added], question.size), question)
+  inside_grows(districts, added, question.size, :all)
+  inside_grows(districts, added, question.size, :direct)
+  inside_grows(districts, added, question.size, :interpreted)
+}
+
+// Taking groups away never leaves a chance below 0 or above 1.
+pub proof fn all_are_possible(found: Breakdown, districts: [District], question: Question) {
+  require every pair in found.pairs { is_right(pair, districts, question) }
+  require found.spanning.counts(spanning_groups(districts, question.size), question)
+  require found.inside.counts(inside_groups(districts, question.size), question)
+  require is_sum(found.all, found.spanning, found.inside)
+  claim every pair in found.pairs { pair.tally.is_possible() }
+  claim found.spanning.is_possible() and found.inside.is_possible() and found.all.is_possible()
+
+  talk.right_is_possible(found.spanning, spanning_groups(districts, question.size), question)
+  talk.right_is_possible(found.inside, inside_groups(districts, question.size), question)
+  prove every pair in found.pairs { pair.tally.is_possible() } by {
+    talk.right_is_possible(
+      pair.tally,
+      spanning_groups([districts[pair.first], districts[pair.second]], question.size),
+      question,
+    )
+  }
+}
