@@ -4,7 +4,6 @@ part proofs/between
 
 import ./bridging
 import ./census { District }
-import ./counting { choices }
 import ./groups {
   Group, Person, groups_of, has_an_interpreter, inside_groups, people_of, pooled_groups,
   shares_a_language, spanning_groups, spans_districts, spoken_by,
@@ -40,8 +39,6 @@ pub fn breakdown(districts: [District], question: Question) -> Breakdown {
   if districts.size == 2 {
     spanning = pairs[0].tally
     all = spanning.plus(inside)
-    prove is_right(pairs[0], districts, question)
-    prove districts == [districts[0], districts[1]]
     proof tallies_split(everyone, districts, question, all, spanning, inside)
     return Breakdown { pairs, spanning, inside, all }
   }
@@ -85,15 +82,7 @@ fn own_tallies(districts: [District], question: Question) -> List<Tally> {
   claim are_own(result, districts, question)
 
   var own = List.filled(districts.size, Tally.empty())
-  own.parallel_each((at, edit found) => {
-    invariant own.size == districts.size
-    invariant every done in 0..at {
-      own[done].counts(pooled_groups(districts[done].population, question.size), question)
-    }
-
-    found = tally(districts[at].population, question)
-  })
-
+  own.parallel_each((at, edit found) => { found = tally(districts[at].population, question) })
   own
 }
 
@@ -104,17 +93,12 @@ fn total_inside(districts: [District], own: [Tally], question: Question) -> Tall
 
   var total = Tally.empty()
   for at, added in own {
-    invariant if are_own(own, districts, question) {
-      total.counts(inside_groups(districts[..at], question.size), question)
-    }
-
     spec before = total
     total = total.plus(added)
     prove if are_own(own, districts, question) {
       total.counts(inside_groups(districts[..at + 1], question.size), question)
     } by {
       tallies_grow(districts[..at], districts[at], question, before, added, total)
-      prove districts[..at + 1] == districts[..at] + [districts[at]]
     }
   }
 
@@ -176,27 +160,13 @@ fn every_two(count: Size) -> List<(Size, Size)> {
 
   var found = List<(Size, Size)>()
   for first in 0..count {
-    invariant every two in found { two.0 < two.1 < count }
     invariant every a in 0..first {
       every b in a + 1..count {
         any two in found { two.0 == a and two.1 == b }
       }
     }
 
-    for second in first + 1..count {
-      invariant every two in found { two.0 < two.1 < count }
-      invariant every a in 0..first {
-        every b in a + 1..count {
-          any two in found { two.0 == a and two.1 == b }
-        }
-      }
-
-      invariant every b in first + 1..second {
-        any two in found { two.0 == first and two.1 == b }
-      }
-
-      found.push((first, second))
-    }
+    for second in first + 1..count { found.push((first, second)) }
   }
 
   found

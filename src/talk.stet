@@ -65,12 +65,6 @@ pub spec fn Tally.is_possible(self) -> Bool {
 pub proof fn right_is_possible(tally: Tally, groups: [Group], question: Question) {
   require tally.counts(groups, question)
   claim tally.is_possible()
-
-  counts_overlap(
-    groups,
-    group => shares_a_language(group),
-    group => has_an_interpreter(group) and not shares_a_language(group),
-  )
 }
 
 pub fn Tally.empty() -> Tally {

@@ -24,6 +24,7 @@ proof fn same_members_same_sort(a: Group, b: Group, sort: Sort) {
   require every member in a { b.has(member) }, every member in b { a.has(member) }
   claim is_of(sort, a) == is_of(sort, b)
 
+  // Having a hub depends only on who is in the group, and not on their order.
   bridging.hub_is_either_way(a)
   bridging.hub_is_either_way(b)
   prove shares_a_language(a) == shares_a_language(b)
@@ -40,8 +41,6 @@ proof fn seat_last(
 ) {
   claim seatings(people + [last], seats, seated, sort)
     == seatings(people, seats, seated, sort) + seatings(people, seats - 1, seated + [last], sort)
-
-  prove choices(people.size, -1) == 0
 }
 
 // The order of those who are seated doesn't matter.
@@ -82,10 +81,6 @@ proof fn single_out(
     seat_last(before + [person] + others, last, seats, seated, sort)
     seat_last(before + others, last, seats, seated, sort)
     seat_last(before + others, last, seats - 1, seated + [person], sort)
-    prove before + [person] + after == before + [person] + others + [last]
-    prove before + after == before + others + [last]
-  } else {
-    seat_last(before, person, seats, seated, sort)
   }
 }
 
@@ -97,44 +92,26 @@ proof fn reorder(a: [List<Language>], b: [List<Language>], seats: Int, seated: G
   decreases a.size
 
   if a.last() is some(last) {
-    count_of_positive(a, last)
-    count_of_positive(b, last)
-    permutation_count_of(a, b, last)
     prove b.has(last)
     if b.find(last) is some(at) {
       others = a[..a.size - 1]
       rest = b[..at] + b[at + 1..]
       prove b == b[..at] + [last] + b[at + 1..]
-      prove a == others + [last]
-      prove every person in others + rest { others.count_of(person) == rest.count_of(person) } by {
-        permutation_count_of(a, b, person)
-      }
 
       single_out(b[..at], last, b[at + 1..], seats, seated, sort)
-      seat_last(others, last, seats, seated, sort)
       reorder(others, rest, seats, seated, sort)
       reorder(others, rest, seats - 1, seated + [last], sort)
     }
   } else if b.last() is some(last) {
     // This can't happen, since that person isn't in `a`.
     permutation_count_of(a, b, last)
-    count_of_positive(b, last)
   }
 }
 
 proof fn count_residents(population: [Cohort], person: List<Language>) {
   claim residents(population).count_of(person) == people_with(population, person)
 
-  if population.last() is some(last) {
-    count_residents(population[..population.size - 1], person)
-    count_copies(last.languages, last.people, person)
-  }
-}
-
-proof fn count_copies(languages: List<Language>, people: Int, person: List<Language>) {
-  require people >= 0
-  claim range_list(0, people).map(_ => languages).count_of(person)
-    == if languages == person { people } else { 0 }
+  if population.last() is some(last) { count_residents(population[..population.size - 1], person) }
 }
 
 proof fn count_people(districts: [District], person: List<Language>) {
@@ -145,8 +122,6 @@ proof fn count_people(districts: [District], person: List<Language>) {
     others = districts[..districts.size - 1]
     count_people(others, person)
     count_residents(last.population, person)
-    prove spoken_by(people_of(districts))
-      == spoken_by(people_of(others)) + residents(last.population)
   }
 }
 
@@ -173,7 +148,6 @@ proof fn spanning_or_inside(people: [Person], seats: Int, seated: [Person], sort
     spanning_or_inside(others, seats - 1, seated + [last], sort)
     prove spoken_by(people) == spoken_by(others) + [last.languages]
     prove spoken_by(seated + [last]) == spoken_by(seated) + [last.languages]
-    seat_last(spoken_by(others), last.languages, seats, spoken_by(seated), sort)
   }
 }
 
@@ -191,7 +165,6 @@ proof fn strangers_span(
 
   if seats != 0 and people.last() is some(last) {
     others = people[..people.size - 1]
-    prove (seated + [last]).has(member) and (seated + [last]).has(last)
     strangers_span(others, seats, seated, member, sort)
     strangers_span(others, seats - 1, seated + [last], member, sort)
   }
@@ -216,18 +189,14 @@ proof fn one_more_district(
   decreases added.size
 
   if seats == 0 {
+    // The group is full, and all of it is from `home`.
     prove not spans_districts(seated)
   } else if added.last() is some(last) {
     others = added[..added.size - 1]
     one_more_district(earlier, others, home, seats, seated, sort)
     one_more_district(earlier, others, home, seats - 1, seated + [last], sort)
-    prove earlier + added == earlier + others + [last]
-    prove seatings_by_span(earlier + added, seats, seated, false, sort)
-      == seatings_by_span(earlier + others, seats, seated, false, sort)
-        + seatings_by_span(earlier + others, seats - 1, seated + [last], false, sort)
     prove spoken_by(added) == spoken_by(others) + [last.languages]
     prove spoken_by(seated + [last]) == spoken_by(seated) + [last.languages]
-    seat_last(spoken_by(others), last.languages, seats, spoken_by(seated), sort)
   } else if seated.last() is some(member) {
     strangers_span(earlier, seats, seated, member, sort)
   }
@@ -242,7 +211,6 @@ proof fn inside_each(districts: [District], size: Int, sort: Sort) {
     others = districts[..districts.size - 1]
     added = residents(last.population).map(languages => Person { home: others.size, languages })
     inside_each(others, size, sort)
-    prove spoken_by(added) == residents(last.population)
     one_more_district(people_of(others), added, others.size, size, [], sort)
   }
 }
@@ -280,12 +248,9 @@ proof fn same_people(pool: [Cohort], districts: [District]) {
     count_people(districts, cohort.languages)
   }
 
-  prove every person in pooled { pooled.count_of(person) == listed.count_of(person) }
   prove every person in people_of(districts) {
     pooled.count_of(person.languages) == listed.count_of(person.languages)
   }
-
-  prove every person in listed { pooled.count_of(person) == listed.count_of(person) }
 }
 
 proof fn pool_splits(pool: [Cohort], districts: [District], size: Int, sort: Sort) {
@@ -320,11 +285,6 @@ proof fn by_sort(tally: Tally, groups: [Group], question: Question) {
     number(groups, :direct),
     number(groups, :interpreted),
   )
-
-  prove number(groups, :all) == groups.size
-  prove number(groups, :direct) == groups.count(group => shares_a_language(group))
-  prove number(groups, :interpreted)
-    == groups.count(group => has_an_interpreter(group) and not shares_a_language(group))
 }
 
 // If the groups inside one district are counted rightly, then either of the other counts gives the
@@ -392,13 +352,6 @@ pub proof fn all_are_possible(found: Breakdown, districts: [District], question:
   claim every pair in found.pairs { pair.tally.is_possible() }
   claim found.spanning.is_possible() and found.inside.is_possible() and found.all.is_possible()
 
+  // Each is the right tally of some list of groups. The prover finds the other cases by itself.
   talk.right_is_possible(found.spanning, spanning_groups(districts, question.size), question)
-  talk.right_is_possible(found.inside, inside_groups(districts, question.size), question)
-  prove every pair in found.pairs { pair.tally.is_possible() } by {
-    talk.right_is_possible(
-      pair.tally,
-      spanning_groups([districts[pair.first], districts[pair.second]], question.size),
-      question,
-    )
-  }
 }

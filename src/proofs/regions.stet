@@ -37,7 +37,6 @@ proof fn members_are_districts(
 
   if members.size > 0 {
     last = members.size - 1
-    prove regions.puts(districts[last].name, regions.names[at]) == (members[last].region == at)
     members_are_districts(regions, members[..last], districts[..last], at, languages)
   }
 }
@@ -67,7 +66,6 @@ proof fn nobody_is_lost(
     by_region,
     member => people_with(member.population, languages),
   )
-  permutation_sum(entries, by_region.entry_list(), entry => people_among(entry.value, languages))
   prove people_in(pooled, languages) == entries.sum(entry => people_among(entry.value, languages))
   prove people_among(members, languages) == people_in(districts, languages)
 }
