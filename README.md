@@ -1,8 +1,9 @@
 # shared-language
 
 From multilingual census counts, this command works out the exact chance that randomly chosen
-residents can all talk together, directly or through one interpreter. It also compares districts,
-and picks the set of up to three languages that reaches the most people.
+residents can all talk together, directly or through one interpreter. It also compares districts or
+regions, shows how well people can talk across their lines, and picks the set of up to three
+languages that reaches the most people.
 
 Build it with `stet build -o tmp/shared-language`, and put that file on your PATH.
 
@@ -63,6 +64,25 @@ An *interpreter* is a member who shares some language with each of the others.
     Lakeside              10,000  61.8597%    77.0553%
     3 districts combined  20,000  10.5361%    30.2723%
 
+`between` shows where the language barriers run. It needs two or more districts.
+
+    $ shared-language between examples/valley.csv
+    Chance that 2 residents can all talk directly or through an interpreter
+
+    Chosen from                  Groups  Directly  Either way
+    Lakeside and Hillside    60,000,000  31.7950%    31.7950%
+    Hillside and Southgate   24,000,000  24.2542%    24.2542%
+    Lakeside and Southgate   40,000,000  15.3688%    15.3688%
+    More than one district  124,000,000  25.0367%    25.0367%
+    Just one district        75,990,000  86.6832%    86.6832%
+    3 districts combined    199,990,000  48.4604%    48.4604%
+
+Every two districts have a row, ranked as in `compare`. Its groups are drawn from those two alone,
+with at least one member from each, and an interpreter may be from either. The last three rows are
+for the groups that span two or more districts, those wholly inside one, and all of them. A larger
+group can span three districts, and is then under "More than one" but in no pair's row. A row with
+no groups has 0 and `n/a`.
+
 `reach` picks the languages. A set reaches everyone who speaks at least one of them.
 
     $ shared-language reach examples/valley.csv
@@ -73,24 +93,67 @@ An *interpreter* is a member who shares some language with each of the others.
             2   16,680  83.4000%  French + German
             3   19,280  96.4000%  French + German + Italian
 
-It exits with 1 for a mistake in the census, an unknown district or too few people for a group, with
-2 for a wrong option or a file that can't be read, and with 3 if its output can't be written.
+It exits with 1 for a mistake in the census or the regions file, an unknown district or region, too
+few people for `chance` or too few districts or regions for `between`. It exits with 2 for a wrong
+option or a file that can't be read, and with 3 if its output can't be written.
+
+## Regions
+Every command takes `--regions FILE`, a CSV file that says which region each district is in. As in a
+census, columns may be in any order, others are ignored, and names match however they're typed.
+Either file may be `-`, but not both.
+
+    district,region
+    Lakeside,Lowlands
+    Southgate,Lowlands
+    Hillside,Uplands
+
+- Each district of the census needs exactly one region, even if it isn't selected.
+- A row may be repeated, so a census with a `region` column can be its own regions file.
+- Rows for districts that the census lacks add nobody, and a region with only such rows is unknown.
+- Regions take their order and spelling from their first rows. One may share a district's name.
+
+`-r Lowlands` is just like `-d Lakeside -d Southgate`. It can be repeated and mixed with `-d`, and a
+district that's picked twice is used once.
+
+`--by-region` makes `compare` and `between` pool each region's districts, and list regions in their
+place. It can be used with `-r` but not with `-d`, which could show part of a region under its name.
+
+    $ shared-language compare examples/valley.csv --regions examples/regions.csv --by-region -g 3
+    Chance that 3 residents can all talk directly or through an interpreter
+
+    Region              People  Directly  Either way
+    Uplands              6,000  94.2358%    95.5625%
+    Lowlands            14,000  32.6192%    42.1969%
+    2 regions combined  20,000  22.4904%    35.2710%
 
 ## Speed
 Time depends on the number of combinations and how they overlap, and hardly on the number of people.
-Counting the groups with an interpreter is the slow part, and `--direct` leaves it out of `chance`
-and `compare`. These times are for `chance` on four cores, with made-up counts.
+Counting the groups with an interpreter is the slow part, and `--direct` leaves it out of `chance`,
+`compare` and `between`. These times are for `chance` on four cores, with made-up counts.
 
 | Combinations | Group size and time | With `--direct` |
 |-|-|-|
-| 300, of up to three of 40 languages | 10 in 0.2 s, 100 in 17 s | 100 in 0.1 s |
-| 2,000, of up to three of 120 languages | 3 in 0.2 s, 5 in 8 s | 100 in 0.4 s |
-| 15,000, of up to three of 120 languages | 3 in 40 s, 4 in over 5 minutes | 100 in 4 s |
+| 300, of up to three of 40 languages | 10 in 0.2 s, 100 in 17 s | 100 in under 0.1 s |
+| 2,000, of up to three of 120 languages | 3 in 0.2 s, 5 in 8 s | 100 in 0.1 s |
+| 15,000, of up to three of 120 languages | 3 in 40 s, 4 in over 5 minutes | 100 in 0.3 s |
 | all 127 of 7 languages | 5 in 0.5 s, 6 in 4 s | 100 in under 0.1 s |
 | all 1,023 of 10 languages | 3 in 0.4 s, 4 in 84 s | 100 in under 0.1 s |
 
 Even the direct chance is slow if many people each speak a different 20 or more of the same
 languages. For 24 people who each lack one of 24 languages, it takes 20 s.
+
+`between` counts once for every two districts, so ten times the districts take about a hundred times
+as long. Here each district has some or all of 300 combinations, of up to three of 40 languages.
+
+| Districts | Combinations in each | Groups of 2 | Of 3 | Of 5 | Of 100, with `--direct` |
+|-|-|-|-|-|-|
+| 36 (630 pairs) | 50 | 0.1 s | 0.2 s | 0.3 s | 0.6 s |
+| 36 | 300 | 0.2 s | 1.5 s | 7 s | 1.5 s |
+| 300 (44,850 pairs) | 50 | 2.5 s | 11 s | 21 s | 33 s |
+| 300 | 300 | 7 s | 90 s | 5 minutes | 90 s |
+
+With `--by-region`, it's the number of regions that matters. The last census, as 12 regions, takes
+0.6 s for groups of 3.
 
 ## What's proved
 For any rows, once their cells have been read:
@@ -108,28 +171,40 @@ For any rows, once their cells have been read:
   different people and counting those that share a language, those that share none but have an
   interpreter, or both kinds. So a group with two shared languages or two interpreters is counted
   once, and nobody is paired with themselves. src/groups.stet has the definitions.
+- The districts that `-r` names are just those of its regions, and it's refused if and only if a
+  region has none in the census. Each district is in the region that its rows give, and those rows
+  are refused if and only if they give a district two.
+- With `--by-region`, each region has, for each combination of languages, just the people of the
+  districts that were selected in it. No region is listed twice, and together they have just the
+  selected districts' people.
+- Every count and chance in `between` is exact, in the same sense as the other chances, and every
+  two districts have a pair. "More than one" and "Just one" add up to the last row, which counts the
+  same groups as `chance` does for those districts.
 - Every chance and share is from 0 to 1, so "only through an interpreter" is never negative. That's
   checked at run time too.
 - No set of languages of the same size, or a smaller one, reaches more people than the one chosen,
   and the number that it reaches is right.
 
-The proofs begin at a row's district, list of languages and count, and end at the numbers and
-languages that are handed over for printing. They're about calls that return, so they don't rule out
-a crash, or a run that takes too long. They rely on Stet's libraries, and take two names to be the
-same if `name_key` in src/naming.stet says so.
+The proofs begin at a row's names and count, and end at the numbers and languages that are handed
+over for printing. They're about calls that return, so they don't rule out a crash, or a run that
+takes too long. They rely on Stet's libraries, and take two names to be the same if `name_key` in
+src/naming.stet says so.
 
 ## What's only tested
 - Reading the CSV, splitting a cell into languages, reading a count, and refusing a bad census.
+- Refusing a regions file that has bad CSV or a blank name, or leaves out a district, and the order
+  and spelling of regions.
 - Which names are totals or aren't languages, that a name is cut at just `,` and `/`, the line and
   the name that a slip is reported with, and that names which are only like a slip are accepted.
 - That names match whatever their case, spacing, invisible characters or way of typing an accent,
   and which spelling is shown.
 - The number of people that's printed for a district, which `reach` also divides by for its shares.
-- That each command passes your options and districts to the proved steps, and prints their answers
-  under the right labels and names.
-- The ranking in `compare`, which set `reach` picks in a tie, and which set sizes it lists.
+- That each command passes your options, districts and regions to the proved steps, and prints their
+  answers under the right labels and names. That includes putting `-r` and `-d` together.
+- The ranking in `compare` and `between`, that no pair is listed twice, which set `reach` picks in a
+  tie, and which set sizes it lists.
 - Rounding, reducing fractions, messages and exit codes.
 
-Besides examples, the tests draw small censuses with mixed spellings and column orders, run each
-command on them, and compare every printed cell with a model that lists every group. A script runs
-the built program on a billion people.
+Besides examples, the tests draw small censuses and regions with mixed spellings and column orders,
+run each command on them, and compare every printed cell with a model that lists every group. A
+script runs the built program on a billion people.

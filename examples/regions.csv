@@ -1,0 +1,4 @@
+district,region
+Lakeside,Lowlands
+Southgate,Lowlands
+Hillside,Uplands
