@@ -1,7 +1,7 @@
 # Notes
 
 ## Open questions about the spec
-None.
+- **What should `between --by-region` print for regions that have people in common?** The ticket for `--overlap` has it list them, but that clashes with rules 3, 8 and 9. In its example, a pair from Lakeside and Southgate is wholly inside Lowlands, and also has one member from Metro and one from Lowlands, so it's under both "Just one" and "More than one". Pooling the two regions would also pair Lakeside's people with themselves. So for now that's refused. To answer it, we need to know which row such a group belongs in, and which groups are in the row for Lowlands and Metro.
 
 ## Rules that must always hold
 1. Every chance is exact: it's the number of groups that can talk, out of all the groups that could be chosen, however large the census is.
@@ -13,6 +13,8 @@ None.
 7. A census with a row that README.md's "Slips that are refused" describes never gives an answer, wherever the row is and however the name is typed. Those rules refuse no other census, and change no answer.
 8. Every chance in `between` is exact. Each group is under either "More than one" or "Just one", never both, and together they give just what `chance` gives for the same selection.
 9. A region's answer is that of its districts' pooled people. Nobody is lost or counted twice, however selections overlap.
+10. A region's own row in `compare` is the same, whatever other regions its districts are in.
+11. `--overlap` changes no answer for a regions file that's accepted without it.
 
 ## Other rules
 The owner has decided these:
@@ -37,7 +39,9 @@ These are our own choices:
 - Percentages have four places, and halves round up. Only the impossible is shown as 0%, and only the certain as 100%. Others that would round to those are `<0.0001%` and `>99.9999%`.
 - `compare` ranks by the exact chance of talking either way, then directly, and then keeps the file's order. A district with too few people for a group is last, with `n/a`, and its people are still pooled.
 - `reach` leaves out a size that reaches nobody new, so its last row is the smallest set that reaches the most. Of sets that tie, it prefers the most widely spoken language, then whichever adds the most people to it, and between equals the first by name.
-- A region's first row gives its place and spelling even if the census lacks that row's district. Such rows are checked like any others, so a blank name or a second region is refused there too.
+- A region's first row gives its place and spelling even if the census lacks that row's district. Such rows are checked like any others, so a blank name is refused there too, and so is a second region without `--overlap`.
 - A regions file has the census's rules for columns and quotes, but not those for slips, since its rows hold no people. So a region may be called `Total`. A file with no rows is refused for the first district that it leaves out.
 - Without `--by-region`, districts keep the census's order, spelling and labels, even if `-r` picked them.
 - `between` doesn't refuse a selection with too few people for a group. Every row then has 0 and `n/a`.
+- The last row of `compare --by-region` has each person once, even if they're in several of the regions listed. So it can have fewer people than the rows above add up to. Its label counts the regions listed.
+- `between --by-region` exits with 1 if a district that has people is in two of the regions that it would list, whatever the group size. It names the first such district in the census, and the first two of those regions in the file. A region that isn't listed doesn't matter, and nor does a shared district of 0 people.
