@@ -73,26 +73,32 @@ fn Options.conflict(self) -> LogLine? {
 
 fn read_file(file: cli.FileOrDash) -> List<u8> { io.reader_or_stdin(file.path()).read_all() }
 
-// Returns the districts that the options select, or with --by-region, their regions.
-fn select(whole: census.Census, options: Options) -> List<District> {
-  claim if succeeds { census.are_different(result) }
+// The districts that the options select, and with --by-region, the regions to list in their place.
+data Selection { districts: List<District>, regions: List<District> = [] }
 
-  file = options.regions_file else return whole.select(options.districts)
+fn select(whole: census.Census, options: Options) -> Selection {
+  claim if succeeds {
+    census.are_different(result.districts) and census.are_different(result.regions)
+  }
+
+  file = options.regions_file else return Selection { districts: whole.select(options.districts) }
   known = regions.parse(read_file(file), whole.districts)
-  selected =
+  districts =
     whole.select(options.districts + known.district_names(options.regions, whole.districts))
-  if options.command.level() == :region { known.pool(selected) } else { selected }
+  if options.command.level() == :district { return Selection { districts } }
+  Selection { districts, regions: known.pool(options.regions, whole.districts) }
 }
 
 fn run(options: Options) -> Text {
   whole = census.parse(read_file(options.command.census()))
   selected = select(whole, options)
   level = options.command.level()
+  places = if level == :region { selected.regions } else { selected.districts }
   match options.command {
-    :chance(_, question) => report.chances(census.combined(selected), question)
-    :compare(_, question, _) => report.comparison(selected, question, level)
-    :between(_, question, _) => report.crossings(selected, question, level)
-    :reach(_) => report.best_languages(census.combined(selected), whole.languages)
+    :chance(_, question) => report.chances(census.combined(selected.districts), question)
+    :compare(_, question, _) => report.comparison(places, selected.districts, question, level)
+    :between(_, question, _) => report.crossings(places, question, level)
+    :reach(_) => report.best_languages(census.combined(selected.districts), whole.languages)
   }
 }
 

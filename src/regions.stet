@@ -1,10 +1,8 @@
 // Reads which region each district is in, from CSV with the columns district and region.
-part proofs/regions
-
 import unicode
 import ./census { District, are_different, has_no_repeats, same_name }
 import ./naming { is_blank, name_key }
-import ./population { Cohort, Language, people_with }
+import ./population { Language, people_with }
 import ./sheet
 
 // `names` has each region's first spelling, in the order of the file. `by_district` takes a
@@ -43,6 +41,10 @@ data Row { line: Int, district: Text, region: Text }
 
 // The file has to give a region for each of the census's districts, and may list others too.
 pub fn parse(bytes: [u8], districts: [District]) -> Regions {
+  claim if succeeds {
+    every district in districts { result.covers(district.name, []) }
+  }
+
   rows = parse_rows(bytes) catch sheet.InvalidSheet(invalid) {
     fail InvalidRegions.not_a_sheet(invalid)
   }
@@ -169,18 +171,31 @@ pub spec fn people_in(districts: [District], languages: [Language]) -> Int {
   districts.sum(district => people_with(district.population, languages))
 }
 
-// Returns the regions that these districts are in, in the order of the file, each with the people
-// of its districts pooled.
-pub fn Regions.pool(self, districts: [District]) -> List<District> {
+// Says that a table lists the region, which it does if it's wanted or if none is named.
+pub spec fn is_listed(region: Text, wanted: [Text]) -> Bool {
+  wanted.is_empty() or any name in wanted { same_name(name, region) }
+}
+
+// Says that the district is in a region that's listed.
+pub spec fn Regions.covers(self, district: Text, wanted: [Text]) -> Bool {
+  any region in @names { is_listed(region, wanted) and @puts(district, region) }
+}
+
+// Returns the wanted regions, or all of them if none is, in the order of the file. Each has the
+// people of all its districts pooled, and one with no districts is left out.
+pub fn Regions.pool(self, wanted: [Text], districts: [District]) -> List<District> {
   // A district that was pooled with itself would have its people paired with themselves.
   proved require are_different(districts)
   claim are_different(result)
-  claim every district in districts {
-    any region in result { @puts(district.name, region.name) }
+  claim every region in @names {
+    if is_listed(region, wanted) and any district in districts { @puts(district.name, region) } {
+      any listed in result { listed.name == region }
+    }
   }
 
   claim every region in result {
-    any district in districts { @puts(district.name, region.name) }
+    is_listed(region.name, wanted)
+      and any district in districts { @puts(district.name, region.name) }
   }
 
   claim every region in result {
@@ -192,66 +207,35 @@ pub fn Regions.pool(self, districts: [District]) -> List<District> {
 
   // Nobody is lost or counted twice.
   claim every languages: List<Language> {
-    people_in(result, languages) == people_in(districts, languages)
+    people_in(result, languages)
+      == people_in(districts.filter(district => @covers(district.name, wanted)), languages)
   }
 
-  members = districts.map(district => Member {
-    region: @position(district.name) else panic("`parse` found a region for each district"),
-    population: district.population,
-  })
+  listed = @listed(wanted)
+  members = @members(districts)
+  var pooled = List<District>()
+  for at, name in @names {
+    if not listed[at] or members[at].is_empty() { continue }
 
-  by_region = members.group_by(member => member.region)
-  entries = by_region.entry_list().sorted_by(entry => entry.key)
-  prove are_members(self, members, districts)
-  prove every entry in entries {
-    entry.value.size > 0 and entry.value == members.filter(member => member.region == entry.key)
-  }
-
-  prove every entry in entries {
-    any member in members { member.region == entry.key }
-  }
-
-  prove every member in members {
-    any entry in entries { member.region == entry.key }
-  }
-
-  prove entries.all_distinct(entry => entry.key)
-
-  pooled = entries.map(entry => @pool_one(entry.key, entry.value))
-  prove every at, region in pooled { is_made_of(self, region, entries[at].key, entries[at].value) }
-  prove every later in 0..pooled.size {
-    every earlier in 0..later {
-      entries[earlier].key != entries[later].key
-        and not same_name(pooled[earlier].name, pooled[later].name)
-    }
-  }
-
-  prove every at, region in pooled {
-    every languages: List<Language> {
-      people_with(region.population, languages)
-        == people_in(districts.filter(district => @puts(district.name, region.name)), languages)
-    }
-  } by {
-    members_are_districts(self, members, districts, entries[at].key, languages)
-  }
-
-  prove every languages: List<Language> {
-    people_in(pooled, languages) == people_in(districts, languages)
-  } by {
-    nobody_is_lost(self, districts, members, by_region, entries, pooled, languages)
+    populations = members[at].map(member => districts[member].population)
+    pooled.push(District { name, population: population.pooled(populations) })
   }
 
   pooled
 }
 
-// A district's people, and the position of its region.
-data Member { region: Size, population: List<Cohort> }
+// Returns whether each region is listed, by its position.
+fn Regions.listed(self, wanted: [Text]) -> List<Bool> {
+  keys = Set.of(wanted.map(name => name_key(name)))
+  @names.map(name => wanted.is_empty() or keys.has(name_key(name)))
+}
 
-fn Regions.pool_one(self, at: Size, members: [Member]) -> District {
-  claim is_made_of(self, result, at, members)
-
-  District {
-    name: @names[at],
-    population: population.pooled(members.map(member => member.population)),
+// Returns the positions of each region's districts, by the region's position.
+fn Regions.members(self, districts: [District]) -> List<List<Size>> {
+  var members = List.filled(@names.size, List<Size>())
+  for member, district in districts {
+    if @position(district.name) is some(at) { members[at].push(member) }
   }
+
+  members
 }

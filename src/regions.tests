@@ -63,3 +63,11 @@ test "a region with none of the census's districts is unknown, and so is a distr
   name = each("Far", "Port", "")
   expect regions.district_names(["Coast", name], known) fails UnknownRegion { .. }
 }
+
+test "the regions that are wanted are pooled in the file's order, or all that have a district" {
+  known = districts(["Port", "Cape"])
+  regions = parse(header + "Nowhere,Far\nCape,South\nPort,North\n", known)
+  expect regions.pool([], known) == districts(["South", "North"])
+  expect regions.pool(["north", "South", "NORTH"], known) == districts(["South", "North"])
+  expect regions.pool(["north"], known) == districts(["North"])
+}

@@ -45,14 +45,20 @@ fn Level.combined_label(self, count: Int) -> Text { "{count} {@noun}s combined" 
 // A line in a comparison. `count` is its number of people or of groups, as it's printed.
 data Standing { name: Text, count: Text, chances: Chances? }
 
-// Lists the districts from the likeliest to talk, and then all of them pooled.
-pub fn comparison(districts: [District], question: Question, level: Level) -> Text {
+// Lists the places from the likeliest to talk, and then all their people. Those are pooled from the
+// districts that make up the places, so that nobody is there twice.
+pub fn comparison(
+  places: [District],
+  districts: [District],
+  question: Question,
+  level: Level,
+) -> Text {
   proved require census.are_different(districts)
 
-  var standings = districts.map(district => standing(district, question))
+  var standings = places.map(place => standing(place, question))
   standings.sort_with((a, b) => ranks_above(a, b))
-  if districts.size > 1 {
-    everyone = District { ..census.combined(districts), name: level.combined_label(districts.size) }
+  if places.size > 1 {
+    everyone = District { ..census.combined(districts), name: level.combined_label(places.size) }
     standings.push(standing(everyone, question))
   }
 
