@@ -12,6 +12,7 @@ import ./talk { Question }
 data Options {
   districts: List<Text>,          // a district to use, in place of all of them
   regions_file: cli.FileOrDash?,  // a CSV file with the columns district and region
+  overlap: Bool,                  // let that file put a district in several regions
   regions: List<Text>,            // use each district of this region
   command: Command,
 }
@@ -54,6 +55,8 @@ fn Command.level(self) -> Level {
 
 // Says why these options can't be used together, if they can't.
 fn Options.conflict(self) -> LogLine? {
+  if @overlap and @regions_file is none { return "--overlap needs --regions" }
+
   is_by_region = @command.level() == :region
   if is_by_region and not @districts.is_empty() {
     return "--by-region can't be used with -d (--district), which may pick just part of a region"
@@ -82,10 +85,13 @@ fn select(whole: census.Census, options: Options) -> Selection {
   }
 
   file = options.regions_file else return Selection { districts: whole.select(options.districts) }
-  known = regions.parse(read_file(file), whole.districts)
+  known = regions.parse(read_file(file), whole.districts, options.overlap)
   districts =
     whole.select(options.districts + known.district_names(options.regions, whole.districts))
   if options.command.level() == :district { return Selection { districts } }
+
+  // Someone in two regions would be paired with themselves across the line between them.
+  if options.command is :between(_, _, _) { known.check_apart(options.regions, whole.districts) }
   Selection { districts, regions: known.pool(options.regions, whole.districts) }
 }
 

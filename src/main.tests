@@ -514,8 +514,10 @@ test "a mistake in the regions is refused, whatever is selected" with scenarios 
     line = "{command} c.csv --regions - {options}"
     expect run_command(line, input: three_regions.replace("6,Sea,Isle\n", ""))
       == refused(1, "the regions file gives no region for the district \"Isle\"")
-    expect run_command(line, input: three_regions + "\n8,Sea,cape")
-      == refused(1, "regions file, line 9: \"cape\" can't be in both \"Port\" and \"Sea\"")
+    expect run_command(line, input: three_regions + "\n8,Sea,cape") == refused(
+      1,
+      "regions file, line 9: \"cape\" can't be in both \"Port\" and \"Sea\" without --overlap",
+    )
     expect run_command("{line} -r Far", input: three_regions)
       == refused(1, "there's no region called \"Far\" among the census's districts")
   })
@@ -693,5 +695,207 @@ test "between is refused for one district or one region, however often it's name
       == refused(1, "between needs two or more districts, and only one is selected")
     expect run_command("between c.csv --regions r.csv --by-region -r Hills -r hills")
       == refused(1, "between needs two or more regions, and only one is selected")
+  })
+}
+
+// Metro has Lakeside, which is also in Lowlands, and Hillside, which is also in Uplands.
+const with_metro: [u8] = embed "../examples/overlap.csv"
+
+// Ferry, Coast and Health share Port, and Hills shares Ridge with Health and Moor with Rail.
+const five_regions = """
+  region,district
+  Ferry,Isle
+  Coast,Port
+  Coast,Cape
+  Hills,Ridge
+  Hills,Moor
+  Health,cape
+  HEALTH,Ridge
+  ferry,PORT
+  Coast,Isle
+  Health,Port
+  Health,Nowhere
+  Rail,Moor
+  Ferry,Isle
+  """
+
+fn with_overlap(scene: fn()) {
+  with_regions(() => {
+    write_file("valley.csv", valley)
+    write_file("metro.csv", with_metro)
+    write_file("five.csv", five_regions)
+    scene()
+  })
+}
+
+test "with --overlap, a region has every district that a row puts in it" with scenarios {
+  with_overlap(() => {
+    expect run_command("chance valley.csv --regions metro.csv --overlap -r metro -g 3")
+      == printed("""
+        2 districts combined: 16,000 people, 682,538,672,000 possible groups of 3
+
+        Can all talk                   Chance           Groups  Exactly
+        directly                     34.9085%  238,264,232,000  29783029/85317334
+        only through an interpreter  15.5359%  106,038,550,000  53019275/341269336
+        either way                   50.4444%  344,302,782,000  172151391/341269336
+        """)
+    expect run_command("reach c.csv --regions - --overlap -r Health", input: five_regions)
+      == printed("""
+        3 districts combined: 9 people
+
+        Languages  Reached      Share  Best set
+                1        6   66.6667%  German
+                2        9  100.0000%  French + German
+        """)
+  })
+}
+
+test "-r is just like naming each district, where regions overlap too" with scenarios {
+  command = each("chance", "compare", "between", "reach")
+  (by_region, by_name) = each(
+    ("", ""),
+    ("-r Metro", "-d Lakeside -d Hillside"),
+    ("-r Lowlands", "-d Lakeside -d Southgate"),
+    ("-r Metro -r Uplands -d Lakeside", "-d Lakeside -d Hillside"),
+  )
+  with_overlap(() => {
+    result = run_command("{command} valley.csv --regions metro.csv --overlap {by_region}")
+    expect result.exit_code == 0 and result == run_command("{command} valley.csv {by_name}")
+  })
+}
+
+test "--by-region lists just the regions named, and not others that their districts are in"
+    with scenarios {
+  with_overlap(() => {
+    expect run_command("compare valley.csv --regions metro.csv --overlap --by-region -r Metro")
+      == printed("""
+        Chance that 2 residents can all talk directly or through an interpreter
+
+        Region  People  Directly  Either way
+        Metro   16,000  60.8686%    60.8686%
+        """)
+    expect run_command(
+      "compare c.csv --regions five.csv --overlap --by-region -r hills -r FERRY -g 3"
+    )
+      == printed("""
+        Chance that 3 residents can all talk directly or through an interpreter
+
+        Region              People  Directly  Either way
+        Hills                    6  50.0000%    50.0000%
+        Ferry                    4  25.0000%    25.0000%
+        2 regions combined      10  11.6667%    21.6667%
+        """)
+    expect run_command(
+      "between valley.csv --regions metro.csv --overlap --by-region -r Uplands -r Lowlands"
+    )
+      == printed("""
+        Chance that 2 residents can all talk directly or through an interpreter
+
+        Chosen from                Groups  Directly  Either way
+        Lowlands and Uplands   84,000,000  29.6405%    29.6405%
+        More than one region   84,000,000  29.6405%    29.6405%
+        Just one region       115,990,000  62.0899%    62.0899%
+        2 regions combined    199,990,000  48.4604%    48.4604%
+        """)
+  })
+}
+
+test "compare lists regions that overlap in full, and has each person once in its last row"
+    with scenarios {
+  with_overlap(() => {
+    expect run_command("compare valley.csv --regions metro.csv --overlap --by-region -g 3")
+      == printed("""
+        Chance that 3 residents can all talk directly or through an interpreter
+
+        Region              People  Directly  Either way
+        Uplands              6,000  94.2358%    95.5625%
+        Metro               16,000  34.9085%    50.4444%
+        Lowlands            14,000  32.6192%    42.1969%
+        3 regions combined  20,000  22.4904%    35.2710%
+        """)
+  })
+}
+
+test "one person in two regions isn't paired with themselves" with scenarios {
+  with_census(() => {
+    write_file("isle.csv", "district,languages,people\nIsle,Italian,1")
+    line = "isle.csv --regions - --overlap --by-region --direct"
+    input = "district,region\nIsle,Sea\nIsle,Ferry"
+    expect run_command("compare {line}", input: input) == printed("""
+      Chance that 2 residents can all talk directly
+
+      Region              People  Directly
+      Sea                      1       n/a
+      Ferry                    1       n/a
+      2 regions combined       1       n/a
+      """)
+    expect run_command("between {line}", input: input) == shared_district("Isle", "Sea", "Ferry")
+  })
+}
+
+fn shared_district(district: Str, first: Str, second: Str) -> CommandResult {
+  refused(
+    1,
+    "between needs regions with no people in common, but \"{district}\" is in both \"{first}\""
+      + " and \"{second}\", so use -r to pick regions that don't overlap",
+  )
+}
+
+test "between is refused for regions that have people in common" with scenarios {
+  with_overlap(() => {
+    line = "between valley.csv --regions metro.csv --overlap --by-region"
+    expect run_command(line) == shared_district("Lakeside", "Lowlands", "Metro")
+    expect run_command("{line} -r Metro -r Uplands")
+      == shared_district("Hillside", "Uplands", "Metro")
+
+    // Port's rows have Coast first, but the file has Ferry first.
+    expect run_command("between c.csv --regions five.csv --overlap --by-region")
+      == shared_district("Port", "Ferry", "Coast")
+  })
+}
+
+test "between accepts regions that share only districts with nobody in them" with scenarios {
+  input = "district,region\nNorth,Upper\nSouth,Lower\nMoor,Upper\nMoor,Lower\nFar,Upper\nFar,Lower"
+  with_census(() => {
+    write_file("moor.csv", two_districts + "\nMoor,French,0")
+    expect run_command("between moor.csv --regions - --overlap --by-region --direct", input: input)
+      == printed("""
+        Chance that 2 residents can all talk directly
+
+        Chosen from           Groups   Directly
+        Upper and Lower            6   33.3333%
+        More than one region       6   33.3333%
+        Just one region            4  100.0000%
+        2 regions combined        10   60.0000%
+        """)
+  })
+}
+
+test "the regions file's other rules hold with --overlap" with scenarios {
+  command = each("chance", "compare", "between", "reach")
+  input = "district,region\nLakeside,Lowlands\nHillside,Uplands\nLakeside,Metro\nHillside,Metro\n"
+  with_overlap(() => {
+    line = "{command} valley.csv --regions - --overlap -r Metro"
+    expect run_command(line, input: input)
+      == refused(1, "the regions file gives no region for the district \"Southgate\"")
+    expect run_command(line, input: input + "Southgate,Metro\nSouthgate,")
+      == refused(1, "regions file, line 7: the region is blank")
+    expect run_command(
+      "{line} -r Far",
+      input: input + "Southgate,Metro\nNowhere,Metro\nNowhere,Far",
+    ) == refused(1, "there's no region called \"Far\" among the census's districts")
+  })
+}
+
+test "regions that overlap need --overlap, and that needs a regions file" with scenarios {
+  with_overlap(() => {
+    expect run_command("chance valley.csv --regions metro.csv -r Metro") == refused(
+      1,
+      "regions file, line 5: \"Lakeside\" can't be in both \"Lowlands\" and \"Metro\" without --overlap",
+    )
+    for options in ["", "-r Metro", "--by-region"] {
+      expect run_command("compare valley.csv --overlap {options}")
+        == refused(2, "--overlap needs --regions (see --help)")
+    }
   })
 }

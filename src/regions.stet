@@ -1,21 +1,26 @@
-// Reads which region each district is in, from CSV with the columns district and region.
+// Reads which regions each district is in, from CSV with the columns district and region.
 import unicode
 import ./census { District, are_different, has_no_repeats, same_name }
 import ./naming { is_blank, name_key }
-import ./population { Language, people_with }
+import ./population { Language, headcount, people_with }
 import ./sheet
 
 // `names` has each region's first spelling, in the order of the file. `by_district` takes a
-// district's `name_key` to its region's position there.
-pub type Regions { names: List<Text>, by_district: Map<Text, Size> }
+// district's `name_key` to its regions' positions there.
+pub type Regions { names: List<Text>, by_district: Map<Text, Set<Size>> }
   claim has_no_repeats(@names)
-  claim every _, at in @by_district { at < @names.size }
+  claim every _, homes in @by_district {
+    every at in homes { at < @names.size }
+  }
 
 // Says that the district is in the region, however either is spelled.
 pub spec fn Regions.puts(self, district: Text, region: Text) -> Bool {
-  @by_district.get(name_key(district)) is some(at)
-    and at < @names.size
-    and same_name(@names[at], region)
+  any at, name in @names { same_name(name, region) and @is_in(district, at) }
+}
+
+// Says that the district is in the region at this position.
+spec fn Regions.is_in(self, district: Text, at: Size) -> Bool {
+  @by_district.get(name_key(district)) is some(homes) and homes.has(at)
 }
 
 pub type InvalidRegions =
@@ -31,6 +36,7 @@ InvalidRegions is Shown {
       :blank(line, column) => "regions file, line {line}: the {column} is blank"
       :two_regions(line, district, first, second) =>
         "regions file, line {line}: \"{district}\" can't be in both \"{first}\" and \"{second}\""
+          + " without --overlap"
       :no_region(district) => "the regions file gives no region for the district \"{district}\""
     }
   }
@@ -40,7 +46,8 @@ InvalidRegions is Shown {
 data Row { line: Int, district: Text, region: Text }
 
 // The file has to give a region for each of the census's districts, and may list others too.
-pub fn parse(bytes: [u8], districts: [District]) -> Regions {
+// A district can have several only if regions may overlap.
+pub fn parse(bytes: [u8], districts: [District], may_overlap: Bool = false) -> Regions {
   claim if succeeds {
     every district in districts { result.covers(district.name, []) }
   }
@@ -49,8 +56,8 @@ pub fn parse(bytes: [u8], districts: [District]) -> Regions {
     fail InvalidRegions.not_a_sheet(invalid)
   }
 
-  regions = tabulate(rows)
-  if districts.first_where(district => regions.position(district.name) is none) is some(district) {
+  regions = tabulate(rows, may_overlap)
+  if districts.first_where(district => regions.homes(district.name).is_empty()) is some(district) {
     fail InvalidRegions.no_region(district.name)
   }
 
@@ -73,51 +80,70 @@ fn parse_rows(bytes: [u8]) -> List<Row> {
   rows
 }
 
-fn tabulate(rows: [Row]) -> Regions {
-  claim succeeds == every a in rows {
-    every b in rows {
-      if same_name(a.district, b.district) { same_name(a.region, b.region) }
-    }
-  }
+fn tabulate(rows: [Row], may_overlap: Bool) -> Regions {
+  claim succeeds
+    == (may_overlap or every a in rows {
+      every b in rows {
+        if same_name(a.district, b.district) { same_name(a.region, b.region) }
+      }
+    })
 
+  // A district is in every region that a row puts it in, and in no other.
   claim if succeeds {
     every row in rows { result.puts(row.district, row.region) }
   }
 
   claim if succeeds {
-    every key, _ in result.by_district {
-      any row in rows { name_key(row.district) == key }
+    every key, homes in result.by_district {
+      every at in homes {
+        any row in rows {
+          name_key(row.district) == key and same_name(row.region, result.names[at])
+        }
+      }
     }
   }
 
-  var names = List<Text>(), by_region = Map<Text, Size>(), by_district = Map<Text, Size>()
+  var names = List<Text>(), by_region = Map<Text, Size>(), by_district = Map<Text, Set<Size>>()
   for done, row in rows {
     invariant every key, at in by_region { at < names.size and name_key(names[at]) == key }
     invariant every at, name in names { by_region.get(name_key(name)) == at }
-    invariant every _, at in by_district { at < names.size }
-    invariant every seen in rows[..done] {
-      by_district.get(name_key(seen.district)) is some(at)
-        and by_region.get(name_key(seen.region)) == at
+    invariant every _, homes in by_district {
+      every at in homes { at < names.size }
     }
 
-    invariant every key, _ in by_district {
-      any seen in rows[..done] { name_key(seen.district) == key }
+    invariant every seen in rows[..done] {
+      by_district.get(name_key(seen.district)) is some(homes)
+        and by_region.get(name_key(seen.region)) is some(at)
+        and homes.has(at)
+    }
+
+    invariant every key, homes in by_district {
+      every at in homes {
+        any seen in rows[..done] {
+          name_key(seen.district) == key and same_name(seen.region, names[at])
+        }
+      }
     }
 
     position = by_region.get_or_insert(name_key(row.region), names.size)
     if position == names.size { names.push(row.region) }
 
-    first = by_district.get_or_insert(name_key(row.district), position)
-    if first != position {
+    edit homes = by_district.get_or_insert(name_key(row.district), Set())
+    if not may_overlap and homes.keys().first_where(at => at != position) is some(first) {
       fail InvalidRegions.two_regions(row.line, row.district, names[first], row.region)
     }
+
+    homes.add(position)
   }
 
   Regions { names, by_district }
 }
 
-// Returns the position of the district's region.
-fn Regions.position(self, district: Text) -> Size? { @by_district.get(name_key(district)) }
+// Returns the positions of the district's regions.
+fn Regions.homes(self, district: Text) -> List<Size> {
+  homes = @by_district.get(name_key(district)) else return []
+  homes.keys()
+}
 
 pub data UnknownRegion { name: Text }
 
@@ -147,23 +173,13 @@ pub fn Regions.district_names(self, wanted: [Text], districts: [District]) -> Li
   }
 
   keys = @names.map(name => name_key(name))
-  homes = districts.map(district => @position(district.name))
+  members = @members(districts)
   chosen = wanted.map(name => keys.find(name_key(name)))
-  prove every at, district in districts {
-    every given, name in wanted {
-      @puts(district.name, name) == (chosen[given] is not none and chosen[given] == homes[at])
-    }
+  if chosen.find_where(region => not (region is some(at) and members[at].size > 0)) is some(given) {
+    fail UnknownRegion { name: wanted[given] }
   }
 
-  if chosen.find_where(region => region is none or not homes.has(region)) is some(at) {
-    fail UnknownRegion { name: wanted[at] }
-  }
-
-  prove every district in districts {
-    chosen.has(@position(district.name)) == any region in wanted { @puts(district.name, region) }
-  }
-
-  districts.map(district => district.name).filter(name => chosen.has(@position(name)))
+  districts.map(district => district.name).filter(name => @homes(name).any(at => chosen.has(at)))
 }
 
 // The number of these districts' people who speak exactly this combination of languages.
@@ -205,10 +221,12 @@ pub fn Regions.pool(self, wanted: [Text], districts: [District]) -> List<Distric
     }
   }
 
-  // Nobody is lost or counted twice.
-  claim every languages: List<Language> {
-    people_in(result, languages)
-      == people_in(districts.filter(district => @covers(district.name, wanted)), languages)
+  // Between them, regions that are apart lose nobody and count nobody twice.
+  claim if @are_apart(wanted, districts) {
+    every languages: List<Language> {
+      people_in(result, languages)
+        == people_in(districts.filter(district => @covers(district.name, wanted)), languages)
+    }
   }
 
   listed = @listed(wanted)
@@ -224,6 +242,44 @@ pub fn Regions.pool(self, wanted: [Text], districts: [District]) -> List<Distric
   pooled
 }
 
+// Says that nobody is in two of the regions that are listed.
+pub spec fn Regions.are_apart(self, wanted: [Text], districts: [District]) -> Bool {
+  every district in districts {
+    every a in @names {
+      every b in @names {
+        if is_listed(a, wanted)
+            and @puts(district.name, a)
+            and is_listed(b, wanted)
+            and @puts(district.name, b) {
+          same_name(a, b) or district.population.sum(cohort => cohort.people) == 0
+        }
+      }
+    }
+  }
+}
+
+pub data SharedDistrict { district: Text, first: Text, second: Text }
+
+SharedDistrict is Shown {
+  fn text(self) -> Text {
+    "between needs regions with no people in common, but \"{@district}\" is in both \"{@first}\""
+      + " and \"{@second}\", so use -r to pick regions that don't overlap"
+  }
+}
+
+// Fails if anybody is in two of the regions that `pool` returns.
+pub fn Regions.check_apart(self, wanted: [Text], districts: [District]) {
+  claim succeeds == @are_apart(wanted, districts)
+
+  listed = @listed(wanted)
+  for district in districts {
+    homes = @homes(district.name).filter(at => listed[at]).sorted()
+    if homes is [first, second, ..] and headcount(district.population) > 0 {
+      fail SharedDistrict { district: district.name, first: @names[first], second: @names[second] }
+    }
+  }
+}
+
 // Returns whether each region is listed, by its position.
 fn Regions.listed(self, wanted: [Text]) -> List<Bool> {
   keys = Set.of(wanted.map(name => name_key(name)))
@@ -234,7 +290,7 @@ fn Regions.listed(self, wanted: [Text]) -> List<Bool> {
 fn Regions.members(self, districts: [District]) -> List<List<Size>> {
   var members = List.filled(@names.size, List<Size>())
   for member, district in districts {
-    if @position(district.name) is some(at) { members[at].push(member) }
+    for at in @homes(district.name) { members[at].push(member) }
   }
 
   members

@@ -44,7 +44,7 @@ test "a blank name or a second region is refused, even for a district that the c
   expect refusal(good + "{district},{blank}\n") == "regions file, line 5: the region is blank"
   expect refusal(good + "{district},a\n") == "accepted"
   expect refusal(good + "{district},a\n{district},B\n{district},A\n")
-    == "regions file, line 6: \"{district}\" can't be in both \"A\" and \"B\""
+    == "regions file, line 6: \"{district}\" can't be in both \"A\" and \"B\" without --overlap"
 }
 
 test "each of the census's districts needs a region" {

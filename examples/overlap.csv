@@ -1,0 +1,6 @@
+district,region
+Lakeside,Lowlands
+Southgate,Lowlands
+Hillside,Uplands
+Lakeside,Metro
+Hillside,Metro
