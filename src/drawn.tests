@@ -42,6 +42,7 @@ pub type Drawn {
   region_rows: List<RegionRow> = [],
   named_regions: List<Written> = [],
   by_region: Bool = false,
+  overlap: Bool = false,
 }
 
 // The cells of each line of output.
@@ -87,6 +88,24 @@ pub fn draw_with_regions(seed: u32, by_region: Bool) -> Drawn {
   sample
 }
 
+// Adds rows anywhere in the regions file, each of which puts any district in any region.
+pub fn draw_with_overlap(seed: u32, by_region: Bool) -> Drawn {
+  var sample = draw_with_regions(seed, by_region), rng = random.new(seed +% 1)
+  for _ in 0..rng.between(1, 6) {
+    row = RegionRow {
+      district: spell(edit rng, district_spellings, rng.below(district_spellings.size)),
+      region: spell(edit rng, region_spellings, rng.below(region_spellings.size)),
+    }
+
+    sample.region_rows.insert(rng.below(sample.region_rows.size + 1), row)
+    is_known = sample.rows.any(counted => counted.district.id == row.district.id)
+    if is_known and rng.below(4) == 0 { sample.named_regions.push(row.region) }
+  }
+
+  sample.overlap = true
+  sample
+}
+
 pub fn Drawn.regions_csv(self) -> Text {
   "Region,district\n"
     + @region_rows.map(row => "{row.region.spelling},{row.district.spelling}").join("\n")
@@ -111,6 +130,7 @@ pub fn Drawn.options(self) -> Text {
   for region in @named_regions { options.push("-r '{region.spelling}'") }
   if not @region_rows.is_empty() { options.push("--regions regions.csv") }
   if @by_region { options.push("--by-region") }
+  if @overlap { options.push("--overlap") }
   options.join(" ")
 }
 
@@ -149,16 +169,29 @@ fn Drawn.places(self) -> List<Place> {
       .map(district => Place { name: district.spelling, residents: @residents([district]) })
   }
 
-  var places = List<Place>()
-  for at, row in @region_rows {
-    is_first = @region_rows[..at].all(earlier => earlier.region.id != row.region.id)
-    districts = @districts().filter(district => @is_in(district, row.region))
-    if is_first and not districts.is_empty() {
-      places.push(Place { name: row.region.spelling, residents: @residents(districts) })
+  @regions().map(region => {
+    districts = @rows.map(row => row.district).filter(district => @is_in(district, region))
+    Place { name: region.spelling, residents: @residents(districts) }
+  })
+}
+
+// The regions that are asked about, in their file's order and as they were first written.
+fn Drawn.regions(self) -> List<Written> {
+  var found = List<Written>()
+  for region in @region_rows.map(row => row.region) {
+    is_wanted = @named_regions.is_empty() or @named_regions.any(named => named.id == region.id)
+    is_known = @rows.any(row => @is_in(row.district, region))
+    if is_wanted and is_known and found.all(earlier => earlier.id != region.id) {
+      found.push(region)
     }
   }
 
-  places
+  found
+}
+
+// True if a table would list somebody under two places.
+pub fn Drawn.lists_anybody_twice(self) -> Bool {
+  @places().sum(place => place.residents.size) > @residents(@districts()).size
 }
 
 fn Drawn.noun(self) -> Text {
@@ -259,10 +292,10 @@ fn compare_line(name: Str, residents: [Resident], size: Int) -> Line {
   Line { name, count: residents.size, groups: count_groups(model.groups(residents, size)) }
 }
 
-// Returns none if there aren't two places.
+// Returns none if there aren't two places, or if they have people in common.
 pub fn Drawn.between(self, size: Int) -> Table? {
   places = @places()
-  if places.size < 2 { return none }
+  if places.size < 2 or @lists_anybody_twice() { return none }
 
   groups = model.groups_with_homes(places.map(place => place.residents), size)
   var lines = List<Line>()

@@ -230,7 +230,14 @@ fn run_drawn(command: Str, sample: drawn.Drawn) -> drawn.Table? {
   }
 
   expect result.exit_code == 1 and result.stdout == ""
-  reason = if command.starts_with("between") { "between needs two" } else { "can't choose" }
+  reason = if not command.starts_with("between") {
+    "can't choose"
+  } else if sample.lists_anybody_twice() {
+    "between needs regions with no people in common"
+  } else {
+    "between needs two"
+  }
+
   expect result.stderr.starts_with("shared-language: {reason}")
   none
 }
@@ -260,7 +267,16 @@ test "between prints what the model does for a drawn census" (seed: u32) with sc
 test "each command prints what the model does for drawn regions" (seed: u32, by_region: Bool)
     with scenarios {
   set_time_limit(120s)
-  sample = drawn.draw_with_regions(seed, by_region)
+  expect_as_drawn(drawn.draw_with_regions(seed, by_region), by_region)
+}
+
+test "each command prints what the model does for regions that overlap" (seed: u32, by_region: Bool)
+    with scenarios {
+  set_time_limit(120s)
+  expect_as_drawn(drawn.draw_with_overlap(seed, by_region), by_region)
+}
+
+fn expect_as_drawn(sample: drawn.Drawn, by_region: Bool) {
   with_census(() => {
     write_file("regions.csv", sample.regions_csv())
     for size in 2..=3 {
@@ -271,6 +287,22 @@ test "each command prints what the model does for drawn regions" (seed: u32, by_
     if not by_region {
       expect run_drawn("chance -g 3", sample) == sample.chance(3)
       expect run_drawn("reach", sample) == sample.reach()
+    }
+  })
+}
+
+test "--overlap changes no answer for a file that's accepted without it" (
+  seed: u32,
+  by_region: Bool,
+) with scenarios {
+  set_time_limit(120s)
+  sample = drawn.draw_with_regions(seed, by_region)
+  with_census(() => {
+    write_file("regions.csv", sample.regions_csv())
+    for command in ["chance -g 3", "compare -g 3", "between -g 3", "reach"] {
+      line = "{command} - {sample.options()}"
+      expect run_command("{line} --overlap", input: sample.csv)
+        == run_command(line, input: sample.csv)
     }
   })
 }
@@ -813,6 +845,18 @@ test "compare lists regions that overlap in full, and has each person once in it
         Lowlands            14,000  32.6192%    42.1969%
         3 regions combined  20,000  22.4904%    35.2710%
         """)
+  })
+}
+
+test "a region's row in compare is the same, whatever other regions its districts are in"
+    with scenarios {
+  others = each("", "Ridge,Sea\n", "Moor,Ferry\nRidge,Ferry\nMoor,Sea\nPort,Ferry\n")
+  options = each("", "-r Hills", "-r Sea -r Hills")
+  input = "district,region\n{others}Port,Sea\nCape,Sea\nIsle,Sea\nRidge,Hills\nMoor,Hills\n"
+  with_regions(() => {
+    result = run_command("compare c.csv --regions - --overlap --by-region {options}", input: input)
+    expect drawn.cells(result.stdout).filter(row => row[0] == "Hills")
+      == [["Hills", "6", "66.6667%", "66.6667%"]]
   })
 }
 
