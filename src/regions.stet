@@ -172,14 +172,18 @@ pub fn Regions.district_names(self, wanted: [Text], districts: [District]) -> Li
     }
   }
 
+  if wanted.is_empty() { return [] }
+
   keys = @names.map(name => name_key(name))
   members = @members(districts)
-  chosen = wanted.map(name => keys.find(name_key(name)))
-  if chosen.find_where(region => not (region is some(at) and members[at].size > 0)) is some(given) {
-    fail UnknownRegion { name: wanted[given] }
+  var found = List<Text>()
+  for name in wanted {
+    at = keys.find(name_key(name)) else fail UnknownRegion { name }
+    if members[at].is_empty() { fail UnknownRegion { name } }
+    found.append(members[at].map(member => districts[member].name))
   }
 
-  districts.map(district => district.name).filter(name => @homes(name).any(at => chosen.has(at)))
+  found
 }
 
 // The number of these districts' people who speak exactly this combination of languages.
