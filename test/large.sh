@@ -49,6 +49,23 @@ expect_line '^10 regions combined .* 1.2346% +1.4836%$'
 test "$(grep -cE '^D[0-9]+ and D[0-9]+ +3,240,000,000,000 +11.8519% +11.8519%$' out)" = 1770
 expect_line '^60 districts combined +5,831,999,946,000,000 '
 
+# A hundred more regions that cut across those ten, each of 300 districts in a row.
+{
+  cat regions.csv
+  awk 'BEGIN { for (a = 1; a <= 100; a++) for (d = a; d < a + 300; d++) print "D" d ",Area" a }'
+} > overlap.csv
+
+"$PROGRAM" compare census.csv --regions overlap.csv --overlap --by-region --group 4 > out
+test "$(grep -cE '^R. +108,000,000 ' out)" = 10
+test "$(grep -cE '^Area[0-9]+ +540,000,000 ' out)" = 100
+expect_line '^110 regions combined +1,080,000,000 +1.2346% +1.4836%$'
+
+"$PROGRAM" reach census.csv --regions overlap.csv --overlap -r Area1 -r Area100 > out
+expect_line '^399 districts combined: 718,200,000 people$'
+
+"$PROGRAM" between census.csv --regions overlap.csv --overlap --by-region -r R1 -r R2 -g 4 > out
+expect_line '^R1 and R2 +79,361,854,110,432,010,692,000,000,000,000 '
+
 # With just one local language, all 600 districts make 179,700 pairs in a few seconds.
 grep -E '^district|,L1[,+]' census.csv | "$PROGRAM" between - --group 3 > out
 test "$(grep -c '^D[0-9]* and D' out)" = 179700
