@@ -92,7 +92,7 @@ spec fn rows_of(district: District, rows: [Row]) -> [Row] {
   rows.filter(row => row.district_key == key)
 }
 
-spec fn mentions(names: [Text], wanted: Text) -> Bool {
+pub spec fn mentions(names: [Text], wanted: Text) -> Bool {
   any name in names { same_name(name, wanted) }
 }
 

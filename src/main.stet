@@ -2,7 +2,8 @@ import cli
 import io
 import system
 import ./census { District }
-import ./regions
+import ./population { Language }
+import ./regions { people_in }
 import ./report { Level }
 import ./talk { Question }
 
@@ -84,14 +85,47 @@ fn select(whole: census.Census, options: Options) -> Selection {
     census.are_different(result.districts) and census.are_different(result.regions)
   }
 
+  // The regions that `between` lists have each of the selected people just once.
+  claim if succeeds
+      and options.command is :between(_, _, listing)
+      and listing.by_region
+      and options.conflict() is none {
+    every languages: List<Language> {
+      people_in(result.regions, languages) == people_in(result.districts, languages)
+    }
+  }
+
   file = options.regions_file else return Selection { districts: whole.select(options.districts) }
   known = regions.parse(read_file(file), whole.districts, options.overlap)
-  districts =
-    whole.select(options.districts + known.district_names(options.regions, whole.districts))
+  names = options.districts + known.district_names(options.regions, whole.districts)
+  districts = whole.select(names)
   if options.command.level() == :district { return Selection { districts } }
 
   // Someone in two regions would be paired with themselves across the line between them.
   if options.command is :between(_, _, _) { known.check_apart(options.regions, whole.districts) }
+  prove every district in whole.districts {
+    known.covers(district.name, options.regions)
+      == (options.regions.is_empty()
+        or any region in options.regions { known.puts(district.name, region) })
+  }
+
+  prove if options.districts.is_empty() { names.is_empty() == options.regions.is_empty() }
+  prove if options.districts.is_empty() {
+    every district in whole.districts {
+      census.mentions(names, district.name) == names.has(district.name)
+    }
+  }
+
+  prove if options.districts.is_empty() {
+    districts == whole.districts.filter(district => known.covers(district.name, options.regions))
+  } by {
+    filter_same(
+      whole.districts,
+      district => names.is_empty() or census.mentions(names, district.name),
+      district => known.covers(district.name, options.regions),
+    )
+  }
+
   Selection { districts, regions: known.pool(options.regions, whole.districts) }
 }
 

@@ -1,8 +1,10 @@
 // Reads which regions each district is in, from CSV with the columns district and region.
+part proofs/regions
+
 import unicode
 import ./census { District, are_different, has_no_repeats, same_name }
 import ./naming { is_blank, name_key }
-import ./population { Language, headcount, people_with }
+import ./population { Cohort, Language, headcount, people_with }
 import ./sheet
 
 // `names` has each region's first spelling, in the order of the file. `by_district` takes a
@@ -19,7 +21,7 @@ pub spec fn Regions.puts(self, district: Text, region: Text) -> Bool {
 }
 
 // Says that the district is in the region at this position.
-spec fn Regions.is_in(self, district: Text, at: Size) -> Bool {
+spec fn Regions.is_in(self, district: Text, at: Int) -> Bool {
   @by_district.get(name_key(district)) is some(homes) and homes.has(at)
 }
 
@@ -125,6 +127,12 @@ fn tabulate(rows: [Row], may_overlap: Bool) -> Regions {
       }
     }
 
+    invariant may_overlap or every _, homes in by_district {
+      every a in homes {
+        every b in homes { a == b }
+      }
+    }
+
     position = by_region.get_or_insert(name_key(row.region), names.size)
     if position == names.size { names.push(row.region) }
 
@@ -141,6 +149,11 @@ fn tabulate(rows: [Row], may_overlap: Bool) -> Regions {
 
 // Returns the positions of the district's regions.
 fn Regions.homes(self, district: Text) -> List<Size> {
+  claim name_key(district) returns _
+  claim result.all_distinct(at => at)
+  claim every at in result { at < @names.size and @is_in(district, at) }
+  claim every at in 0..@names.size { result.has(at) == @is_in(district, at) }
+
   homes = @by_district.get(name_key(district)) else return []
   homes.keys()
 }
@@ -177,8 +190,21 @@ pub fn Regions.district_names(self, wanted: [Text], districts: [District]) -> Li
   keys = @names.map(name => name_key(name))
   members = @members(districts)
   var found = List<Text>()
-  for name in wanted {
+  for given, name in wanted {
+    invariant every region in wanted[..given] {
+      any district in districts { @puts(district.name, region) }
+    }
+
+    invariant every district in districts {
+      found.has(district.name) == any region in wanted[..given] { @puts(district.name, region) }
+    }
+
+    invariant every seen in found {
+      any district in districts { district.name == seen }
+    }
+
     at = keys.find(name_key(name)) else fail UnknownRegion { name }
+    prove every district in districts { @puts(district.name, name) == @is_in(district.name, at) }
     if members[at].is_empty() { fail UnknownRegion { name } }
     found.append(members[at].map(member => districts[member].name))
   }
@@ -237,12 +263,56 @@ pub fn Regions.pool(self, wanted: [Text], districts: [District]) -> List<Distric
   members = @members(districts)
   var pooled = List<District>()
   for at, name in @names {
+    invariant are_different(pooled)
+    invariant every region in pooled {
+      any earlier in @names[..at] { region.name == earlier }
+    }
+
+    invariant every region in @names[..at] {
+      if is_listed(region, wanted) and any district in districts { @puts(district.name, region) } {
+        any found in pooled { found.name == region }
+      }
+    }
+
+    invariant every region in pooled {
+      is_listed(region.name, wanted)
+        and any district in districts { @puts(district.name, region.name) }
+    }
+
+    invariant every region in pooled { has_its_people(self, region, districts) }
+    invariant if @are_apart(wanted, districts) {
+      every languages: List<Language> {
+        people_in(pooled, languages) == people_before(self, at, listed, districts, languages)
+      }
+    }
+
+    prove every district in districts { @puts(district.name, name) == @is_in(district.name, at) }
+    prove every languages: List<Language> {
+      if @are_apart(wanted, districts) {
+        people_before(self, at + 1, listed, districts, languages)
+          == people_before(self, at, listed, districts, languages)
+            + if listed[at] { people_at(self, at, districts, languages) } else { 0 }
+      }
+    } by {
+      one_more_region(self, at, wanted, listed, districts, languages)
+    }
+
+    prove every languages: List<Language> {
+      people_at(self, at, districts, languages) == people_among(members[at], districts, languages)
+    } by {
+      members_are_districts(self, at, districts, districts.size, languages)
+    }
+
     if not listed[at] or members[at].is_empty() { continue }
 
     populations = members[at].map(member => districts[member].population)
-    pooled.push(District { name, population: population.pooled(populations) })
+    region = District { name, population: population.pooled(populations) }
+    prove @puts(districts[members[at][0]].name, name)
+    proof pooled_members(self, at, districts, members[at], populations, region)
+    pooled.push(region)
   }
 
+  proof all_listed_cover(self, wanted, listed, districts)
   pooled
 }
 
@@ -276,7 +346,9 @@ pub fn Regions.check_apart(self, wanted: [Text], districts: [District]) {
   claim succeeds == @are_apart(wanted, districts)
 
   listed = @listed(wanted)
-  for district in districts {
+  for done, district in districts {
+    invariant @are_apart(wanted, districts[..done])
+
     homes = @homes(district.name).filter(at => listed[at]).sorted()
     if homes is [first, second, ..] and headcount(district.population) > 0 {
       fail SharedDistrict { district: district.name, first: @names[first], second: @names[second] }
@@ -286,15 +358,37 @@ pub fn Regions.check_apart(self, wanted: [Text], districts: [District]) {
 
 // Returns whether each region is listed, by its position.
 fn Regions.listed(self, wanted: [Text]) -> List<Bool> {
+  claim result.size == @names.size
+  claim every at, name in @names { result[at] == is_listed(name, wanted) }
+
   keys = Set.of(wanted.map(name => name_key(name)))
   @names.map(name => wanted.is_empty() or keys.has(name_key(name)))
 }
 
 // Returns the positions of each region's districts, by the region's position.
 fn Regions.members(self, districts: [District]) -> List<List<Size>> {
+  claim result.size == @names.size
+  claim every at, found in result { found == positions_in(self, at, districts, districts.size) }
+
   var members = List.filled(@names.size, List<Size>())
   for member, district in districts {
-    for at in @homes(district.name) { members[at].push(member) }
+    invariant members.size == @names.size
+    invariant every at, found in members { found == positions_in(self, at, districts, member) }
+
+    homes = @homes(district.name)
+    for done, home in homes {
+      invariant members.size == @names.size
+      invariant every at, found in members {
+        found == positions_in(
+          self,
+          at,
+          districts,
+          if homes[..done].has(at) { member + 1 } else { member },
+        )
+      }
+
+      members[home].push(member)
+    }
   }
 
   members
