@@ -103,19 +103,9 @@ fn select(whole: census.Census, options: Options) -> Selection {
 
   // Someone in two regions would be paired with themselves across the line between them.
   if options.command is :between(_, _, _) { known.check_apart(options.regions, whole.districts) }
-  prove every district in whole.districts {
-    known.covers(district.name, options.regions)
-      == (options.regions.is_empty()
-        or any region in options.regions { known.puts(district.name, region) })
-  }
 
+  // Without -d, the districts selected are just those of the regions listed.
   prove if options.districts.is_empty() { names.is_empty() == options.regions.is_empty() }
-  prove if options.districts.is_empty() {
-    every district in whole.districts {
-      census.mentions(names, district.name) == names.has(district.name)
-    }
-  }
-
   prove if options.districts.is_empty() {
     districts == whole.districts.filter(district => known.covers(district.name, options.regions))
   } by {

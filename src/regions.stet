@@ -372,12 +372,10 @@ fn Regions.members(self, districts: [District]) -> List<List<Size>> {
 
   var members = List.filled(@names.size, List<Size>())
   for member, district in districts {
-    invariant members.size == @names.size
     invariant every at, found in members { found == positions_in(self, at, districts, member) }
 
     homes = @homes(district.name)
     for done, home in homes {
-      invariant members.size == @names.size
       invariant every at, found in members {
         found == positions_in(
           self,

@@ -176,12 +176,6 @@ proof fn all_listed_cover(regions: Regions, wanted: [Text], listed: [Bool], dist
       == people_in(districts.filter(district => regions.covers(district.name, wanted)), languages)
   }
 
-  prove every district in districts {
-    every at, name in regions.names {
-      regions.puts(district.name, name) == regions.is_in(district.name, at)
-    }
-  }
-
   filter_same(
     districts,
     district => regions.covers(district.name, wanted),
