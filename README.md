@@ -94,8 +94,9 @@ no groups has 0 and `n/a`.
             3   19,280  96.4000%  French + German + Italian
 
 It exits with 1 for a mistake in the census or the regions file, an unknown district or region, too
-few people for `chance` or too few districts or regions for `between`. It exits with 2 for a wrong
-option or a file that can't be read, and with 3 if its output can't be written.
+few people for `chance`, or too few districts or regions for `between`, or regions there that have
+people in common. It exits with 2 for a wrong option or a file that can't be read, and with 3 if its
+output can't be written.
 
 ## Regions
 Every command takes `--regions FILE`, a CSV file that says which region each district is in. As in a
@@ -107,7 +108,8 @@ Either file may be `-`, but not both.
     Southgate,Lowlands
     Hillside,Uplands
 
-- Each district of the census needs exactly one region, even if it isn't selected.
+- Each district of the census needs a region, even if it isn't selected. A second one is refused
+  without `--overlap`, since that's often two different places with one name.
 - A row may be repeated, so a census with a `region` column can be its own regions file.
 - Rows for districts that the census lacks add nobody, and a region with only such rows is unknown.
 - Regions take their order and spelling from their first rows. One may share a district's name.
@@ -125,6 +127,34 @@ place. It can be used with `-r` but not with `-d`, which could show part of a re
     Uplands              6,000  94.2358%    95.5625%
     Lowlands            14,000  32.6192%    42.1969%
     2 regions combined  20,000  22.4904%    35.2710%
+
+### Regions that overlap
+With `--overlap`, the file may put a district in any number of regions, one to a row. That suits an
+area that cuts across the official regions, such as a city with its suburbs. The other rules stay.
+
+    district,region
+    Lakeside,Lowlands
+    Southgate,Lowlands
+    Hillside,Uplands
+    Lakeside,Metro
+    Hillside,Metro
+
+Here `-r Metro` is just like `-d Lakeside -d Hillside`. `--by-region` lists the regions that `-r`
+names, or all of them if none is named, each with all its districts. The last row has each person
+once, so it can have fewer people than the rows above add up to.
+
+    $ shared-language compare examples/valley.csv --regions examples/overlap.csv --overlap --by-region
+    Chance that 2 residents can all talk directly or through an interpreter
+
+    Region              People  Directly  Either way
+    Uplands              6,000  96.5994%    96.5994%
+    Metro               16,000  60.8686%    60.8686%
+    Lowlands            14,000  55.7520%    55.7520%
+    3 regions combined  20,000  48.4604%    48.4604%
+
+`between --by-region` is refused if two of the regions that it would list have people in common,
+since there's no line between them to talk across: a group could be both inside one and drawn from
+two. Use `-r` to pick regions that don't overlap, such as `-r Lowlands -r Uplands`.
 
 ## Speed
 Time depends on the number of combinations and how they overlap, and hardly on the number of people.
@@ -172,11 +202,13 @@ For any rows, once their cells have been read:
   interpreter, or both kinds. So a group with two shared languages or two interpreters is counted
   once, and nobody is paired with themselves. src/groups.stet has the definitions.
 - The districts that `-r` names are just those of its regions, and it's refused if and only if a
-  region has none in the census. Each district is in the region that its rows give, and those rows
-  are refused if and only if they give a district two.
-- With `--by-region`, each region has, for each combination of languages, just the people of the
-  districts that were selected in it. No region is listed twice, and together they have just the
-  selected districts' people.
+  region has none in the census. Each district is in just the regions that its rows give. Those rows
+  are refused if and only if they give a district two, and regions may not overlap.
+- `--by-region` lists just the regions named, or if none is, all that have a district in the census.
+  No region is listed twice. Each has, for each combination of languages, just the people of all its
+  districts, whatever other regions those are in.
+- The search for people who are in two of the listed regions finds some if and only if there are
+  some. The regions that `between` lists have, together, each of the selected people just once.
 - Every count and chance in `between` is exact, in the same sense as the other chances, and every
   two districts have a pair. "More than one" and "Just one" add up to the last row, which counts the
   same groups as `chance` does for those districts.
@@ -194,13 +226,16 @@ src/naming.stet says so.
 - Reading the CSV, splitting a cell into languages, reading a count, and refusing a bad census.
 - Refusing a regions file that has bad CSV or a blank name, or leaves out a district, and the order
   and spelling of regions.
+- That `--overlap` changes no answer for a file that's accepted without it, and which district and
+  regions are named when `between` is refused.
 - Which names are totals or aren't languages, that a name is cut at just `,` and `/`, the line and
   the name that a slip is reported with, and that names which are only like a slip are accepted.
 - That names match whatever their case, spacing, invisible characters or way of typing an accent,
   and which spelling is shown.
 - The number of people that's printed for a district, which `reach` also divides by for its shares.
 - That each command passes your options, districts and regions to the proved steps, and prints their
-  answers under the right labels and names. That includes putting `-r` and `-d` together.
+  answers under the right labels and names. That includes putting `-r` and `-d` together, and giving
+  the last row of `compare` the selected districts, and not the regions above it.
 - The ranking in `compare` and `between`, that no pair is listed twice, which set `reach` picks in a
   tie, and which set sizes it lists.
 - Rounding, reducing fractions, messages and exit codes.
