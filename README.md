@@ -186,46 +186,53 @@ With `--by-region`, it's the number of regions that matters. The last census, as
 0.6 s for groups of 3.
 
 ## What's proved
-For any rows, once their cells have been read:
+Each rule here is proved of one step, for any input to that step. Reading the files, passing your
+options and each step's answer on to the next step, and printing are only tested.
+
+The census, once its cells have been read:
 - A row is never counted if one of its names is recognized as a total, or as not a language.
   Recognizing those names is only tested.
-- In a census that's accepted, no language's name cuts into two or more of its languages. The search
-  for such a name finds one if and only if there is one.
+- The check for two languages written as one, such as `French/German`, refuses a census if and only
+  if it has such a name, as "Slips that are refused" describes it.
 - Each row's people end up once, in the district and the combination that the row names, whatever the
   order of the rows, or of the languages in a cell. No district or language is listed twice.
+
+Districts and regions:
 - The districts selected are just those named, or all of them if none is. A selection is refused if
   and only if a name is unknown.
 - No district is pooled twice. Combined districts have, for each combination of languages, just the
   people that the districts have between them.
-- All three chances are exact, for every group size. Each is what you'd get by listing every group of
-  different people and counting those that share a language, those that share none but have an
-  interpreter, or both kinds. So a group with two shared languages or two interpreters is counted
-  once, and nobody is paired with themselves. src/groups.stet has the definitions.
-- The districts that `-r` names are just those of its regions, and it's refused if and only if a
-  region has none in the census. Each district is in just the regions that its rows give. Those rows
-  are refused if and only if they give a district two, and regions may not overlap.
+- Each district is in just the regions that the regions file gives it. A file that leaves out a
+  district of the census is refused. So is one that gives a district two regions, unless you use
+  `--overlap`.
+- `-r` names just the districts of its regions. It's refused if and only if one of those regions has
+  no district in the census.
 - `--by-region` lists just the regions named, or if none is, all that have a district in the census.
   No region is listed twice. Each has, for each combination of languages, just the people of all its
   districts, whatever other regions those are in.
-- The search for people who are in two of the listed regions finds some if and only if there are
-  some. The regions that `between` lists have, together, each of the selected people just once.
-- Every count and chance in `between` is exact, in the same sense as the other chances, and every
-  two districts have a pair. "More than one" and "Just one" add up to the last row, which counts the
-  same groups as `chance` does for those districts.
+- The check in `between --by-region` refuses the listed regions if and only if two of them have
+  people in common. If it passes, those regions together have each selected person just once.
+
+The answers:
+- The chances of talking directly, only through an interpreter, and either way are exact, for every
+  group size. Each is what you'd get by listing every group of different people, and counting those
+  that can talk in that way. So a group with two shared languages or two interpreters is counted
+  once, and nobody is paired with themselves. src/groups.stet has the definitions.
+- Every count and chance in `between` is exact in the same sense, and no pair of districts is left
+  out. "More than one" and "Just one" add up to the last row, which counts the same groups as
+  `chance` does for those districts.
 - Every chance and share is from 0 to 1, so "only through an interpreter" is never negative. That's
   checked at run time too.
 - No set of languages of the same size, or a smaller one, reaches more people than the one chosen,
   and the number that it reaches is right.
 
-The proofs begin at a row's names and count, and end at the numbers and languages that are handed
-over for printing. They're about calls that return, so they don't rule out a crash, or a run that
-takes too long. They rely on Stet's libraries, and take two names to be the same if `name_key` in
-src/naming.stet says so.
+The proofs don't rule out a crash, or a run that takes too long. They rely on Stet's libraries, and
+on `name_key` in src/naming.stet to say when two names are the same.
 
 ## What's only tested
 - Reading the CSV, splitting a cell into languages, reading a count, and refusing a bad census.
-- Refusing a regions file that has bad CSV or a blank name, or leaves out a district, and the order
-  and spelling of regions.
+- Refusing a regions file that has bad CSV or a blank name, accepting a good one, and the order and
+  spelling of regions.
 - That `--overlap` changes no answer for a file that's accepted without it, and which district and
   regions are named when `between` is refused.
 - Which names are totals or aren't languages, that a name is cut at just `,` and `/`, the line and
