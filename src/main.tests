@@ -943,3 +943,37 @@ test "regions that overlap need --overlap, and that needs a regions file" with s
     }
   })
 }
+
+fn warning(line: Int, district: Str, region: Str) -> Text {
+  "shared-language: warning: regions file, line {line}: the census has no district called"
+    + " \"{district}\", so \"{region}\" is counted without it\n"
+}
+
+test "a typo doesn't shrink a region without a warning" with scenarios {
+  with_overlap(() => {
+    write_file("typo.csv", with_metro.replace("Hillside,Metro", "Hilside,Metro"))
+    expect run_command("compare valley.csv --regions typo.csv --overlap --by-region -r Metro")
+      == CommandResult {
+        ..printed("""
+          Chance that 2 residents can all talk directly or through an interpreter
+
+          Region  People  Directly  Either way
+          Metro   10,000  82.8983%    82.8983%
+          """),
+        stderr: warning(6, "Hilside", "Metro"),
+      }
+
+    write_file("two.csv", "district,languages,people\nA,French,3\nB,German,2\n")
+    input = "district,region\nA,North\nB,South\nA,Metro\nBee,Metro\n"
+    expect run_command("reach two.csv --regions - --overlap -r metro", input: input)
+      == CommandResult {
+        ..printed("""
+          A: 3 people
+
+          Languages  Reached      Share  Best set
+                  1        3  100.0000%  French
+          """),
+        stderr: warning(5, "Bee", "Metro"),
+      }
+  })
+}
