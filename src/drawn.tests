@@ -42,7 +42,7 @@ pub type Drawn {
   region_rows: List<RegionRow> = [],
   named_regions: List<Written> = [],
   by_region: Bool = false,
-  overlap: Bool = false,
+  pub readonly overlap: Bool = false,
 }
 
 // The cells of each line of output.
@@ -183,6 +183,26 @@ fn Drawn.regions(self) -> List<Written> {
     is_known = @rows.any(row => @is_in(row.district, region))
     if is_wanted and is_known and found.all(earlier => earlier.id != region.id) {
       found.push(region)
+    }
+  }
+
+  found
+}
+
+// Returns the line, district and region of the first row that puts a district which the census
+// lacks in a region that's named or listed, for each such district and region.
+pub fn Drawn.missing_districts(self) -> List<(Int, Text, Text)> {
+  if @named_regions.is_empty() and not @by_region { return [] }
+
+  var found = List<(Int, Text, Text)>()
+  for at, row in @region_rows {
+    region = @regions().first_where(used => used.id == row.region.id) else continue
+    is_known = @rows.any(counted => counted.district.id == row.district.id)
+    is_repeat = @region_rows[..at].any(
+      earlier => earlier.district.id == row.district.id and earlier.region.id == region.id
+    )
+    if not is_known and not is_repeat {
+      found.push((at + 2, row.district.spelling, region.spelling))
     }
   }
 

@@ -20,6 +20,11 @@ fn refused(exit_code: u8, message: Str) -> CommandResult {
   CommandResult { exit_code, stderr: "shared-language: {message}\n" }
 }
 
+fn warning(line: Int, district: Str, region: Str) -> Text {
+  "shared-language: warning: regions file, line {line}: the census has no district called"
+    + " \"{district}\", so \"{region}\" is counted without it\n"
+}
+
 test "chance pools the districts, and so includes pairs across the line" with scenarios {
   with_census(() => {
     expect run_command("chance census.csv") == printed("""
@@ -221,11 +226,18 @@ test "--direct leaves out the interpreter" with scenarios {
   })
 }
 
+// What an answer with --overlap has to come with.
+fn warnings(sample: drawn.Drawn) -> Text {
+  sample.missing_districts()
+    .map(((line, district, region)) => warning(line, district, region))
+    .join("")
+}
+
 // Runs a command on a drawn census, and returns the cells that it prints, or none if it's refused.
 fn run_drawn(command: Str, sample: drawn.Drawn) -> drawn.Table? {
   result = run_command("{command} - {sample.options()}", input: sample.csv)
   if result.exit_code == 0 {
-    expect result.stderr == ""
+    expect result.stderr == if sample.overlap { warnings(sample) } else { "" }
     return drawn.cells(result.stdout)
   }
 
@@ -238,7 +250,7 @@ fn run_drawn(command: Str, sample: drawn.Drawn) -> drawn.Table? {
     "between needs two"
   }
 
-  expect result.stderr.starts_with("shared-language: {reason}")
+  expect result.stderr.starts_with("shared-language: {reason}") and result.stderr.count("\n") == 1
   none
 }
 
@@ -301,8 +313,9 @@ test "--overlap changes no answer for a file that's accepted without it" (
     write_file("regions.csv", sample.regions_csv())
     for command in ["chance -g 3", "compare -g 3", "between -g 3", "reach"] {
       line = "{command} - {sample.options()}"
-      expect run_command("{line} --overlap", input: sample.csv)
-        == run_command(line, input: sample.csv)
+      var expected = run_command(line, input: sample.csv)
+      if expected.exit_code == 0 { expected.stderr += warnings(sample) }
+      expect run_command("{line} --overlap", input: sample.csv) == expected
     }
   })
 }
@@ -942,11 +955,6 @@ test "regions that overlap need --overlap, and that needs a regions file" with s
         == refused(2, "--overlap needs --regions (see --help)")
     }
   })
-}
-
-fn warning(line: Int, district: Str, region: Str) -> Text {
-  "shared-language: warning: regions file, line {line}: the census has no district called"
-    + " \"{district}\", so \"{region}\" is counted without it\n"
 }
 
 test "a typo doesn't shrink a region without a warning" with scenarios {
