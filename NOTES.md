@@ -14,7 +14,8 @@
 8. Every chance in `between` is exact. Each group is under either "More than one" or "Just one", never both, and together they give just what `chance` gives for the same selection.
 9. A region's answer is that of its districts' pooled people. Nobody is lost or counted twice, however selections overlap.
 10. A region's own row in `compare` is the same, whatever other regions its districts are in.
-11. `--overlap` changes no answer for a regions file that's accepted without it.
+11. `--overlap` changes no answer for a regions file that's accepted without it. It may add warnings.
+12. With `--overlap`, no region that's used lacks one of its listed districts without a warning.
 
 ## Other rules
 The owner has decided these:
@@ -45,3 +46,5 @@ These are our own choices:
 - `between` doesn't refuse a selection with too few people for a group. Every row then has 0 and `n/a`.
 - The last row of `compare --by-region` has each person once, even if they're in several of the regions listed. So it can have fewer people than the rows above add up to. Its label counts the regions listed.
 - `between --by-region` exits with 1 if a district that has people is in two of the regions that it would list, whatever the group size. It names the first such district in the census, and the first two of those regions in the file. A region that isn't listed doesn't matter, and nor does a shared district of 0 people.
+- A warning spells the district as on the line that it gives, and the region as the tables do. Warnings come before the output, so they're given even if that can't be written.
+- A region with none of the census's districts isn't listed by `--by-region`, so it has no warnings.

@@ -152,6 +152,13 @@ once, so it can have fewer people than the rows above add up to.
     Lowlands            14,000  55.7520%    55.7520%
     3 regions combined  20,000  48.4604%    48.4604%
 
+A mistyped district would shrink its region, but a national file has to work with part of a census.
+So for each region that `-r` names or `--by-region` lists, each district that the census lacks gets
+one line on standard error, in the file's order. The output and the exit code stay the same, and a
+run that's refused warns of nothing. If the last row above were `Hilside,Metro`, you'd see:
+
+    shared-language: warning: regions file, line 6: the census has no district called "Hilside", so "Metro" is counted without it
+
 `between --by-region` is refused if two of the regions that it would list have people in common,
 since there's no line between them to talk across: a group could be both inside one and drawn from
 two. Use `-r` to pick regions that don't overlap, such as `-r Lowlands -r Uplands`.

@@ -3,7 +3,7 @@ import io
 import system
 import ./census { District }
 import ./population { Language }
-import ./regions { people_in }
+import ./regions { MissingDistrict, people_in }
 import ./report { Level }
 import ./talk { Question }
 
@@ -78,7 +78,12 @@ fn Options.conflict(self) -> LogLine? {
 fn read_file(file: cli.FileOrDash) -> List<u8> { io.reader_or_stdin(file.path()).read_all() }
 
 // The districts that the options select, and with --by-region, the regions to list in their place.
-data Selection { districts: List<District>, regions: List<District> = [] }
+// `missing` has the districts to warn of.
+data Selection {
+  districts: List<District>,
+  regions: List<District> = [],
+  missing: List<MissingDistrict> = [],
+}
 
 fn select(whole: census.Census, options: Options) -> Selection {
   claim if succeeds {
@@ -99,7 +104,9 @@ fn select(whole: census.Census, options: Options) -> Selection {
   known = regions.parse(read_file(file), whole.districts, options.overlap)
   names = options.districts + known.district_names(options.regions, whole.districts)
   districts = whole.select(names)
-  if options.command.level() == :district { return Selection { districts } }
+  if options.command.level() == :district {
+    return Selection { districts, missing: to_warn_of(known, options.regions, whole, options) }
+  }
 
   // Someone in two regions would be paired with themselves across the line between them.
   if options.command is :between(_, _, _) { known.check_apart(options.regions, whole.districts) }
@@ -116,7 +123,19 @@ fn select(whole: census.Census, options: Options) -> Selection {
     )
   }
 
-  Selection { districts, regions: known.pool(options.regions, whole.districts) }
+  listed = known.pool(options.regions, whole.districts)
+  missing = to_warn_of(known, listed.map(region => region.name), whole, options)
+  Selection { districts, regions: listed, missing }
+}
+
+// A mistyped district is refused without --overlap, since the real one is then in no region.
+fn to_warn_of(
+  known: regions.Regions,
+  used: [Text],
+  whole: census.Census,
+  options: Options,
+) -> List<MissingDistrict> {
+  if options.overlap { known.missing_districts(used, whole.districts) } else { [] }
 }
 
 fn run(options: Options) -> Text {
@@ -124,12 +143,19 @@ fn run(options: Options) -> Text {
   selected = select(whole, options)
   level = options.command.level()
   places = if level == :region { selected.regions } else { selected.districts }
-  match options.command {
+  output = match options.command {
     :chance(_, question) => report.chances(census.combined(selected.districts), question)
     :compare(_, question, _) => report.comparison(places, selected.districts, question, level)
     :between(_, question, _) => report.crossings(places, question, level)
     :reach(_) => report.best_languages(census.combined(selected.districts), whole.languages)
   }
+
+  // Nothing can refuse the run now, and a reader that stops early can't cut these off.
+  for missing in selected.missing {
+    Log.line("shared-language: warning: {system.unquoted_line("{missing}")}")
+  }
+
+  output
 }
 
 fn report_error(exit_code: u8, message: Str) -> u8 {

@@ -785,13 +785,16 @@ test "with --overlap, a region has every district that a row puts in it" with sc
         either way                   50.4444%  344,302,782,000  172151391/341269336
         """)
     expect run_command("reach c.csv --regions - --overlap -r Health", input: five_regions)
-      == printed("""
-        3 districts combined: 9 people
+      == CommandResult {
+        ..printed("""
+          3 districts combined: 9 people
 
-        Languages  Reached      Share  Best set
-                1        6   66.6667%  German
-                2        9  100.0000%  French + German
-        """)
+          Languages  Reached      Share  Best set
+                  1        6   66.6667%  German
+                  2        9  100.0000%  French + German
+          """),
+        stderr: warning(12, "Nowhere", "Health"),
+      }
   })
 }
 
@@ -916,15 +919,18 @@ test "between accepts regions that share only districts with nobody in them" wit
   with_census(() => {
     write_file("moor.csv", two_districts + "\nMoor,French,0")
     expect run_command("between moor.csv --regions - --overlap --by-region --direct", input: input)
-      == printed("""
-        Chance that 2 residents can all talk directly
+      == CommandResult {
+        ..printed("""
+          Chance that 2 residents can all talk directly
 
-        Chosen from           Groups   Directly
-        Upper and Lower            6   33.3333%
-        More than one region       6   33.3333%
-        Just one region            4  100.0000%
-        2 regions combined        10   60.0000%
-        """)
+          Chosen from           Groups   Directly
+          Upper and Lower            6   33.3333%
+          More than one region       6   33.3333%
+          Just one region            4  100.0000%
+          2 regions combined        10   60.0000%
+          """),
+        stderr: warning(6, "Far", "Upper") + warning(7, "Far", "Lower"),
+      }
   })
 }
 
@@ -983,5 +989,43 @@ test "a typo doesn't shrink a region without a warning" with scenarios {
           """),
         stderr: warning(5, "Bee", "Metro"),
       }
+  })
+}
+
+test "each district that a region in use lacks has one warning, in the file's order"
+    with scenarios {
+  input = """
+    district,region
+    North,Upper
+    South,Lower
+    Moor,LOWER
+    Fen,Far
+    moor,Upper
+    MOOR,lower
+    "Fen
+    End",Lower
+    """
+  lower = [warning(4, "Moor", "Lower"), warning(8, "Fen\\x0aEnd", "Lower")]
+  upper = warning(6, "moor", "Upper")
+  (options, expected) = each(
+    ("--overlap --by-region", lower[0] + upper + lower[1]),
+    ("--overlap -r upper -r Lower -r Upper", lower[0] + upper + lower[1]),
+    ("--overlap --by-region -r Upper", upper),
+    ("--overlap -r Upper -d South", upper),
+    ("--overlap -d South", ""),
+    ("--overlap", ""),
+  )
+  with_census(() => {
+    result = run_command("compare census.csv --regions - {options}", input: input)
+    expect result.exit_code == 0 and result.stderr == expected
+  })
+}
+
+test "a run that's refused warns of nothing" with scenarios {
+  with_overlap(() => {
+    line = "c.csv --regions five.csv --overlap -r Health"
+    expect run_command("chance {line} -g 10") == refused(1, "can't choose 10 from 9 people")
+    expect run_command("between {line} --by-region")
+      == refused(1, "between needs two or more regions, and only one is selected")
   })
 }

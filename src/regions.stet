@@ -9,7 +9,7 @@ import ./sheet
 
 // `names` has each region's first spelling, in the order of the file. `by_district` takes a
 // district's `name_key` to its regions' positions there.
-pub type Regions { names: List<Text>, by_district: Map<Text, Set<Size>> }
+pub type Regions { rows: List<Row>, names: List<Text>, by_district: Map<Text, Set<Size>> }
   claim has_no_repeats(@names)
   claim every _, homes in @by_district {
     every at in homes { at < @names.size }
@@ -83,6 +83,7 @@ fn parse_rows(bytes: [u8]) -> List<Row> {
 }
 
 fn tabulate(rows: [Row], may_overlap: Bool) -> Regions {
+  claim if succeeds { result.rows == rows }
   claim succeeds
     == (may_overlap or every a in rows {
       every b in rows {
@@ -144,7 +145,7 @@ fn tabulate(rows: [Row], may_overlap: Bool) -> Regions {
     homes.add(position)
   }
 
-  Regions { names, by_district }
+  Regions { rows, names, by_district }
 }
 
 // Returns the positions of the district's regions.
@@ -210,6 +211,45 @@ pub fn Regions.district_names(self, wanted: [Text], districts: [District]) -> Li
   }
 
   found
+}
+
+// A row that puts a district in a region, though the census lacks that district.
+pub data MissingDistrict { line: Int, district: Text, region: Text }
+
+MissingDistrict is Shown {
+  fn text(self) -> Text {
+    "regions file, line {@line}: the census has no district called \"{@district}\", so"
+      + " \"{@region}\" is counted without it"
+  }
+}
+
+// Returns the first row for each district that one of these regions lacks, in the file's order.
+pub fn Regions.missing_districts(
+  self,
+  used: [Text],
+  districts: [District],
+) -> List<MissingDistrict> {
+  if used.is_empty() { return [] }
+
+  known = Set.of(districts.map(district => name_key(district.name)))
+  spellings = Map.of(@names, name => (name_key(name), name))
+  wanted = Set.of(used.map(name => name_key(name)))
+  var missing = List<MissingDistrict>(), seen = Set<(Text, Text)>()
+  for row in @rows {
+    region = name_key(row.region)
+    if not wanted.has(region) { continue }
+
+    district = name_key(row.district)
+    if not known.has(district) and seen.add((district, region)) {
+      missing.push(MissingDistrict {
+        line: row.line,
+        district: row.district,
+        region: spellings[region],
+      })
+    }
+  }
+
+  missing
 }
 
 // The number of these districts' people who speak exactly this combination of languages.
