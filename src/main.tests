@@ -439,6 +439,36 @@ test "two languages with a comma or a slash between them aren't read as a third"
   )
 }
 
+fn unequal_brackets(line: Int, name: Str) -> Text {
+  "line {line}: \"{name}\" has different numbers of ( and ), so if a ; has cut the name, write a"
+    + " comma in its place"
+}
+
+test "a name that's cut at its ; doesn't give people a language to share" with scenarios {
+  expect_refused(
+    "A,Chinese (Mandarin; other dialects),3\nA,Arabic (Egyptian; other dialects),3\n",
+    "A",
+    unequal_brackets(2, "Chinese (Mandarin"),
+  )
+}
+
+test "a comma doesn't cut a name, and a district's brackets aren't checked" with scenarios {
+  input = """
+    district,languages,people
+    A (north,"Chinese (Mandarin, other dialects)",3
+    A (north,"Arabic (Egyptian, other dialects)",2
+    A (north,"Arabic (Egyptian, other dialects); Na (Mosuo)",1
+    """
+  with_census(() => {
+    expect run_command("compare -", input: input) == printed("""
+      Chance that 2 residents can all talk directly or through an interpreter
+
+      District  People  Directly  Either way
+      A (north       6  40.0000%    40.0000%
+      """)
+  })
+}
+
 test "names that are only like a slip are accepted, and other columns are ignored" with scenarios {
   like_totals = """
     district,languages,people,total

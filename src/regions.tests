@@ -57,6 +57,10 @@ test "a total holds no people here, so it isn't refused" {
   expect refusal(header + "Port,Total\nCape,Total\nTotal,Total\n") == "accepted"
 }
 
+test "brackets aren't checked here" {
+  expect refusal(header + "Port,A (north\nCape,B)\nFar (east,B)\n") == "accepted"
+}
+
 test "a region with none of the census's districts is unknown, and so is a district's name" {
   known = districts(["Port"])
   regions = parse(header + "Nowhere,Far\nPort,Coast\n", known)
