@@ -62,12 +62,14 @@ type Row { line: Int, district: Text, district_key: Text, languages: List<Text>,
   claim name_key(@district) returns _ and @district_key == name_key(@district)
   claim has_no_repeats(@languages)
 
-  // Only a Row's people are counted, and a total or a placeholder never becomes one.
+  // Only a Row's people are counted, and a total, a placeholder or a cut name never becomes one.
   claim not slips.looks_like_total(@district_key)
   claim every name in @languages { may_be_a_language(name) }
 
 spec fn may_be_a_language(name: Text) -> Bool {
-  not slips.looks_like_total(name_key(name)) and not slips.is_placeholder(name_key(name))
+  not slips.looks_like_total(name_key(name))
+    and not slips.is_placeholder(name_key(name))
+    and name.count("(") == name.count(")")
 }
 
 pub spec fn has_no_repeats(names: [Text]) -> Bool {

@@ -332,6 +332,29 @@ test "a language is refused just if its whole name says that it isn't one" (seed
   }
 }
 
+fn unequal_brackets(line: Int, name: Str) -> Text {
+  "line {line}: \"{unicode.trim(name)}\" has different numbers of ( and ), so if a ; has cut the"
+    + " name, write a comma in its place"
+}
+
+test "a language is refused just if it has more of one round bracket than the other" (seed: u32) {
+  var rng = random.new(seed), names = List<Text>(), first_unequal: Text? = none
+  for word in rng.sample(["Min", "Fon", "Zulu"], rng.between(1, 3)) {
+    opening = rng.below(3)
+    closing = if rng.chance(0.6) { opening } else { rng.below(3) }
+    var parts: List<Text> = ["{word}", ", other", ["", "[", "]", "（"][rng.below(4)]]
+    parts.grow_by(opening, "(")
+    parts.grow_by(closing, ")")
+    rng.shuffle(edit parts)
+    name = retype(edit rng, parts.join(""))
+    if opening != closing and first_unequal is none { first_unequal = name }
+    names.push(name)
+  }
+
+  (text, line) = draw_census(edit rng, "South (", names.join(["+", ";"][rng.below(2)]))
+  expect refusal(text) == (first_unequal.map(name => unequal_brackets(line, name)) else "accepted")
+}
+
 test "a name with , or / is refused just if each piece is a language in the file" (seed: u32) {
   var rng = random.new(seed)
   names: List<Text> = ["Français", "Swiss German", "Zazaki", "Zulu"]
