@@ -16,6 +16,7 @@
 10. A region's own row in `compare` is the same, whatever other regions its districts are in.
 11. `--overlap` changes no answer for a regions file that's accepted without it. It may add warnings.
 12. With `--overlap`, no region that's used lacks one of its listed districts without a warning.
+13. No answer comes from a language's name with unequal brackets.
 
 ## Other rules
 The owner has decided these:
@@ -32,6 +33,7 @@ These are our own choices:
 - People who speak no language are residents. They can be chosen, and then the group can't talk.
 - Names of districts, languages and columns match whatever their case, their spacing, how an accent was typed, or any characters that can't be seen. Since Turkish pairs them differently, i, ı, I and İ are all one letter. Spacing is the kind and number of spaces in a gap, and not whether there is one, so `N / A` isn't `N/A`. The first spelling in the file is the one that's shown.
 - In looking for a total, an accent or a vowel sign is part of the letter before it, so `étotal` and `totaĺ` are accepted. A character that can't be seen doesn't separate words.
+- Only the numbers of `(` and `)` in a name are compared, so `a) (b` is accepted, and so are other kinds of bracket. A name that also looks like a total is reported as a total.
 - Columns may be in any order, and other columns are ignored. A census that has two columns called district, languages or people is refused.
 - A count is digits alone. A blank, suppressed, negative or fractional count is refused, and so is a census of more than 2^63 - 1 people.
 - A row with a blank district, a blank language beside a `+`, or the same language twice is refused, and so is a census with no rows.

@@ -34,6 +34,9 @@ but other columns are ignored.
   two or more pieces, and each is the name of a language somewhere in the file. So `"French, German"`
   is refused if the file has both French and German. Join them with `+`. Otherwise it's one language,
   as `"Arabic, Moroccan"` is in a file with no Moroccan.
+- **A name that's cut.** Once its cell is cut at `+` and `;`, a language's name has different numbers
+  of `(` and `)`, as both halves of `Chinese (Mandarin; other dialects)` do. Write a comma in place of
+  the `;`, and put the cell in quotes. Districts and regions aren't checked.
 
 These are simple rules, and they miss some slips, such as a total called `All` or `Subtotals`, a
 language called `Others` or `N / A`, or `French/German` in a file that has German nowhere else.

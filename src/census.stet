@@ -33,6 +33,7 @@ pub type Problem =
   | looks_like_total(Text)
   | not_a_language(Text)
   | joined_languages(Text)
+  | unequal_brackets(Text)
   | bad_count(Text)
   | too_many_people
 
@@ -49,6 +50,9 @@ InvalidCensus is Shown {
       :not_a_language(name) =>
         "\"{name}\" isn't a language, and an empty cell is for people who speak none"
       :joined_languages(name) => "\"{name}\" looks like several languages, so join them with +"
+      :unequal_brackets(name) =>
+        "\"{name}\" has different numbers of ( and ), so if a ; has cut the name, write a comma in"
+          + " its place"
       :bad_count(cell) => "\"{cell}\" isn't a number of people, written in digits alone"
       :too_many_people => "the census has more than {Int.max_value().with_commas()} people"
     }
@@ -221,6 +225,7 @@ fn parse_languages(text: Str) -> List<Text> {
     if key.is_empty() { fail Problem.blank_language }
     if slips.looks_like_total(key) { fail Problem.looks_like_total(name) }
     if slips.is_placeholder(key) { fail Problem.not_a_language(name) }
+    if slips.has_unequal_brackets(name) { fail Problem.unequal_brackets(name) }
     if not seen.add(key) { fail Problem.repeated_language(name) }
     names.push(name)
   }

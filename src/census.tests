@@ -302,9 +302,21 @@ test "a name is refused just if one of its words is a word for a total" (seed: u
   if rng.chance(0.3) { plain += gaps[rng.below(gaps.size)] }
 
   name = retype(edit rng, plain)
-  for (text, line) in [draw_census(edit rng, name, "Zulu"), draw_census(edit rng, "South", name)] {
-    message = "line {line}: \"{unicode.trim(name)}\" looks like a total, so leave the row out"
-    expect refusal(text) == if is_total { message } else { "accepted" }
+  for is_language in [false, true] {
+    (text, line) = if is_language {
+      draw_census(edit rng, "South", name)
+    } else {
+      draw_census(edit rng, name, "Zulu")
+    }
+
+    expect refusal(text)
+      == if is_total {
+        "line {line}: \"{unicode.trim(name)}\" looks like a total, so leave the row out"
+      } else if is_language and plain.has('(') {
+        unequal_brackets(line, name)
+      } else {
+        "accepted"
+      }
   }
 }
 

@@ -23,6 +23,9 @@ const placeholders: List<Text> = ["none", "not stated", "unknown", "other", "n/a
 // Says whether the name stands where a language would, but isn't one.
 pub fn is_placeholder(key: Str) -> Bool { placeholders.has(key) }
 
+// Each half of "Chinese (Mandarin; other dialects)" does, once it's been cut at the ;.
+pub fn has_unequal_brackets(name: Str) -> Bool { name.count("(") != name.count(")") }
+
 const list_separators = ascii_set(",/")
 
 pub spec fn joins_languages(name: Text, languages: [Text]) -> Bool {

@@ -72,7 +72,7 @@ test "$(grep -c '^D[0-9]* and D' out)" = 179700
 expect_line '^D599 and D600 +3,374,775,000,000 +100.0000% +100.0000%$'
 
 # A slip in the last row is found, though that row has nobody and its district is left out.
-for slip in Total None L1/Link; do
+for slip in Total None L1/Link 'Link)'; do
   status=0
   { cat census.csv; echo "D600,$slip,0"; } | "$PROGRAM" chance - -d D1 > answer 2> out || status=$?
   expect_line "^shared-language: line 144002: \"$slip\" "
