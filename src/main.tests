@@ -378,6 +378,16 @@ test "a row between two ditto marks isn't left out of the answer" with scenarios
   })
 }
 
+test "a row isn't left out if just a CR is between the ditto marks" with scenarios {
+  reason = "line 3: a quote runs on to another line, and may be hiding a row"
+  expect_refused("A,x,3\n\",y,4\r\",z,5\n", "A", reason)
+  with_census(() => {
+    input = "district,region,note\nNorth,Upper,\nSouth,Lower,\"\rSouth,Upper,\"\n"
+    expect run_command("chance census.csv --regions - --overlap -r Upper", input: input)
+      == refused(1, "regions file, {reason}")
+  })
+}
+
 test "columns that aren't used may have the same heading" with scenarios {
   input = "district,Symbol,languages,people,Symbol\nNorth,r,French,2,E\n"
   with_census(() => {
