@@ -197,6 +197,11 @@ test "a row isn't lost when stray quotes make the header and the rows equally wi
   expect refusal(text) == "line 4: a quote runs on to another line, and may be hiding a row"
 }
 
+test "a census is refused if stray quotes make its only row part of the header" {
+  expect refusal("district,languages,people,\"note\nNorth\",French,2,survey\n")
+    == "line 1: there are no rows after the header"
+}
+
 test "a heading, or else a row's cells, may be wrapped over several lines" {
   (heading, row) = each(
     ("\"source,\nif known\"", "Upper North,French,2,survey"),
