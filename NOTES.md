@@ -16,7 +16,7 @@
 10. A region's own row in `compare` is the same, whatever other regions its districts are in.
 11. `--overlap` changes no answer for a regions file that's accepted without it. It may add warnings.
 12. With `--overlap`, no region that's used lacks one of its listed districts without a warning.
-13. No answer comes from a language's name with unequal brackets.
+13. No answer comes from a language's name with unequal brackets, or from a census or a regions file in which ditto marks hide a row.
 
 ## Other rules
 The owner has decided these:
@@ -37,7 +37,7 @@ These are our own choices:
 - Columns may be in any order, and other columns are ignored. A census that has two columns called district, languages or people is refused.
 - A count is digits alone. A blank, suppressed, negative or fractional count is refused, and so is a census of more than 2^63 - 1 people.
 - A row with a blank district, a blank language beside a `+`, or the same language twice is refused, and so is a census with no rows.
-- A quoted cell may run over several lines, unless its row's cells also hold enough commas for another row. That's refused, since two ditto marks would hide a row in just that way. So is a file in which both the header and a row run over several lines.
+- A quoted cell may run over several lines, unless its row's cells also hold enough commas for another row. That's refused, since two ditto marks would hide a row in just that way. So is a file in which both the header and a row run over several lines. For these rules, a line ends at an LF or a CR, but the line numbers in messages count only LFs.
 - A district that's named twice on the command line is used once.
 - Percentages have four places, and halves round up. Only the impossible is shown as 0%, and only the certain as 100%. Others that would round to those are `<0.0001%` and `>99.9999%`.
 - `compare` ranks by the exact chance of talking either way, then directly, and then keeps the file's order. A district with too few people for a group is last, with `n/a`, and its people are still pooled.

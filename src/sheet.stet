@@ -85,4 +85,5 @@ fn may_hide_a_row(cells: [Text]) -> Bool {
   is_wrapped(cells) and cells.sum(text => text.count(",")) >= cells.size - 1
 }
 
-fn is_wrapped(cells: [Text]) -> Bool { cells.any(text => text.has('\n')) }
+// A lone CR ends a line too. The reader refuses one only outside quotes.
+fn is_wrapped(cells: [Text]) -> Bool { cells.any(text => text.has('\n') or text.has('\r')) }
