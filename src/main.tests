@@ -353,6 +353,26 @@ test "a language is the same in Turkish capitals, or with a mark that can't be s
   })
 }
 
+test "a control character doesn't make another name" with scenarios {
+  input = "district,languages,people\nA,French,3\nA\u{7f},French\u{7f},2\nA,Fre\u{0}nch,1\n"
+  with_census(() => {
+    expect run_command("compare -", input: input) == printed("""
+      Chance that 2 residents can all talk directly or through an interpreter
+
+      District  People   Directly  Either way
+      A              6  100.0000%   100.0000%
+      """)
+  })
+}
+
+test "a control character doesn't make None a language" with scenarios {
+  expect_refused(
+    "A,French,3\nA,None\u{7f},3\n",
+    "A",
+    "line 3: \"None\\x7f\" isn't a language, and an empty cell is for people who speak none",
+  )
+}
+
 test "a district that's named isn't missing the rows that have it in capitals" with scenarios {
   input = "district,languages,people\nİzmir,Turkish,2\nİZMİR,Kurdish,2\n"
   with_census(() => {
