@@ -123,6 +123,10 @@ const unseen: List<Text> = [
   "\u{200f}",
   "\u{ad}",
   "\u{feff}",
+  "\u{0}",
+  "\u{1f}",
+  "\u{7f}",
+  "\u{9f}",
 ]
 
 fn spell(edit rng: random.Rng, name: [Int]) -> Text {
@@ -158,11 +162,30 @@ test "a name is the same in either case, in every alphabet" {
   }
 }
 
+test "each control character is white space or can't be seen, and the first spelling is kept" {
+  code = each(0..0xa0)
+  if 0x20 <= code < 0x7f { return }
+
+  control = Char(u8(code))
+  name = "Fre{control}nch"
+  plain = if code is 9..=13 | 0x85 { "Fre nch" } else { "French" }
+  census = parse(header + "\"{name}\",\"{name}\",1\n{plain},{plain},2\n")
+  expect census.languages == [name]
+  expect census.select([plain])
+    == [District { name, population: [Cohort { languages: [0], people: 3 }] }]
+}
+
 test "a name with nothing to see is blank" {
   blank = each(unseen) + each("", " ", "\u{a0}") + each(unseen)
   expect parse(header + "North,{blank},1\n").languages.is_empty()
   expect refusal(header + "North,French+{blank},1\n") == "line 2: a language's name is blank"
   expect refusal(header + "{blank},French,1\n") == "line 2: the district is blank"
+}
+
+test "a heading is found whatever can't be seen in it" {
+  mark = each(unseen)
+  expect parse("dis{mark}trict,languages{mark},{mark}people\nNorth,French,2")
+    == parse(header + "North,French,2")
 }
 
 test "an accented letter is sorted with its plain one, and not after Z" {

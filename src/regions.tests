@@ -22,6 +22,15 @@ test "a spreadsheet's export is read by its headings, and names match as in a ce
   expect regions.district_names(["Hills"], known) == ["Ridge"]
 }
 
+test "characters that can't be seen don't make another district or region" {
+  mark = each("\u{200b}", "\u{0}", "\u{1f}", "\u{7f}", "\u{9f}")
+  known = districts(["Port", "Cape"])
+  regions = parse(header + "Po{mark}rt,Coast{mark}\nCape,Coast\n", known)
+  expect regions.names == ["Coast{mark}"]
+  expect regions.district_names(["{mark}Coast"], known) == ["Port", "Cape"]
+  expect refusal(header + "Port,{mark}\n") == "regions file, line 2: the region is blank"
+}
+
 test "each mistake is reported with the file and its line" {
   expect refusal("") == "regions file, line 1: the header has no column called \"district\""
   expect refusal("district\n") == "regions file, line 1: the header has no column called \"region\""
