@@ -31,7 +31,7 @@ The owner has decided these:
 
 These are our own choices:
 - People who speak no language are residents. They can be chosen, and then the group can't talk.
-- Names of districts, languages and columns match whatever their case, their spacing, how an accent was typed, or any characters that can't be seen. Since Turkish pairs them differently, i, ı, I and İ are all one letter. Spacing is the kind and number of spaces in a gap, and not whether there is one, so `N / A` isn't `N/A`. The first spelling in the file is the one that's shown.
+- Names of districts, languages and columns match whatever their case, their spacing, how an accent was typed, or any characters that can't be seen. Those include each control character that isn't white space, such as DEL or NUL. Since Turkish pairs them differently, i, ı, I and İ are all one letter. Spacing is the kind and number of spaces in a gap, and not whether there is one, so `N / A` isn't `N/A`. The first spelling in the file is the one that's shown.
 - In looking for a total, an accent or a vowel sign is part of the letter before it, so `étotal` and `totaĺ` are accepted. A character that can't be seen doesn't separate words.
 - Only the numbers of `(` and `)` in a name are compared, so `a) (b` is accepted, and so are other kinds of bracket. A name that also looks like a total is reported as a total.
 - Columns may be in any order, and other columns are ignored. A census that has two columns called district, languages or people is refused.

@@ -6,7 +6,7 @@ import unicode
 pub fn name_key(name: Str) -> Text {
   var visible = ""
   for char in name.chars {
-    if not unicode.is_default_ignorable(char) { visible.push_char(char) }
+    if not is_unseen(char) { visible.push_char(char) }
   }
 
   folded = unicode.nfd(unicode.name_key(unicode.words(visible).join(" ")))
@@ -14,6 +14,11 @@ pub fn name_key(name: Str) -> Text {
   // I is the capital of i, but in Turkish it's that of ı, and İ is that of i. A name doesn't say
   // which rule it follows, so all four are one letter.
   folded.replace("ı", "i").replace("i\u{307}", "i")
+}
+
+// A control character that's white space, such as a tab, makes a gap that can be seen.
+fn is_unseen(char: Char) -> Bool {
+  unicode.is_default_ignorable(char) or (unicode.category(char) == :control and not char.is_space())
 }
 
 pub fn is_blank(name: Str) -> Bool { name_key(name).is_empty() }
