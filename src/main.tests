@@ -1089,3 +1089,23 @@ test "a run that's refused warns of nothing" with scenarios {
       == refused(1, "between needs two or more regions, and only one is selected")
   })
 }
+
+test "rows of 0 people don't make between slow" with scenarios {
+  // Each row of 0 lacks another of the 26 languages.
+  letters = "abcdefghijklmnopqrstuvwxyz".chars.map(letter => "{letter}")
+  input = "district,languages,people\nEmpty,a,0\nA,a,3\nB,b,3\nA,a+b,2\n"
+    + letters.map(lacked => "A,{letters.filter(letter => letter != lacked).join("+")},0\n").join("")
+  with_census(() => {
+    expect run_command("between -", input: input) == printed("""
+      Chance that 2 residents can all talk directly or through an interpreter
+
+      Chosen from             Groups   Directly  Either way
+      A and B                     15   40.0000%    40.0000%
+      Empty and A                  0        n/a         n/a
+      Empty and B                  0        n/a         n/a
+      More than one district      15   40.0000%    40.0000%
+      Just one district           13  100.0000%   100.0000%
+      3 districts combined        28   67.8571%    67.8571%
+      """)
+  })
+}
