@@ -3,7 +3,7 @@ part proofs/census
 
 import unicode
 import ./naming { is_blank, name_key }
-import ./population { Cohort, Headcount, Language, people_with }
+import ./population { Cohort, Headcount, Language, has_no_empty_cohort, people_with }
 import ./sheet
 import ./slips
 
@@ -13,6 +13,7 @@ pub data District { name: Text, population: List<Cohort> }
 // Districts are in the order of the file. The people of all of them add up to an Int.
 pub type Census { pub readonly languages: List<Text>, pub readonly districts: List<District> }
   claim are_different(@districts)
+  claim every district in @districts { has_no_empty_cohort(district.population) }
 
 pub spec fn same_name(a: Text, b: Text) -> Bool { name_key(a) == name_key(b) }
 

@@ -1,4 +1,5 @@
 // These tests run the real main on a simulated machine.
+import random
 import server/scenarios { CommandResult, run_command, write_file }
 import ./drawn
 
@@ -316,6 +317,29 @@ test "--overlap changes no answer for a file that's accepted without it" (
       var expected = run_command(line, input: sample.csv)
       if expected.exit_code == 0 { expected.stderr += warnings(sample) }
       expect run_command("{line} --overlap", input: sample.csv) == expected
+    }
+  })
+}
+
+test "rows of 0 people change no count or chance" (seed: u32) with scenarios {
+  set_time_limit(120s)
+  var rng = random.new(seed), plain = "district,languages,people\n", padded = copy plain
+  for _ in 0..rng.between(1, 10) {
+    district = ["North", "South", "East"][rng.below(3)]
+    for _ in 0..rng.below(3) {
+      languages = rng.sample(["a", "b", "c", "d", "e", "f"], rng.below(7)).join("+")
+      padded += "{district},{languages},0\n"
+    }
+
+    row =
+      "{district},{rng.sample(["b", "c", "d", "f"], rng.below(3)).join("+")},{rng.between(1, 3)}\n"
+    plain += row
+    padded += row
+  }
+
+  with_census(() => {
+    for command in ["chance - -g 3", "compare - -g 3", "between - -g 3", "reach -"] {
+      expect run_command(command, input: padded) == run_command(command, input: plain)
     }
   })
 }

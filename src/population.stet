@@ -42,6 +42,11 @@ pub spec fn people_with(population: [Cohort], languages: [Language]) -> Int {
   population.sum(cohort => if cohort.languages == languages { cohort.people } else { 0 })
 }
 
+// The time that counting takes can double with each cohort, even one that has nobody in it.
+pub spec fn has_no_empty_cohort(population: [Cohort]) -> Bool {
+  every cohort in population { cohort.people > 0 }
+}
+
 // Returns the same people, with one cohort for each combination of languages.
 pub fn merged(population: [Cohort]) -> List<Cohort> {
   claim every languages: List<Language> {
@@ -49,6 +54,7 @@ pub fn merged(population: [Cohort]) -> List<Cohort> {
   }
 
   claim result.sum(cohort => cohort.people) == population.sum(cohort => cohort.people)
+  claim has_no_empty_cohort(result)
 
   var people_by_languages = Map<List<Language>, Headcount>()
   for cohort in population {
@@ -67,6 +73,7 @@ pub fn pooled(populations: [List<Cohort>]) -> List<Cohort> {
 
   claim result.sum(cohort => cohort.people)
     == populations.sum(part => part.sum(cohort => cohort.people))
+  claim has_no_empty_cohort(result)
 
   var everyone = List<Cohort>()
   for part in populations { everyone.extend(part) }
