@@ -17,6 +17,7 @@
 11. `--overlap` changes no answer for a regions file that's accepted without it. It may add warnings.
 12. With `--overlap`, no region that's used lacks one of its listed districts without a warning.
 13. No answer comes from a language's name with unequal brackets, or from a census or a regions file in which ditto marks hide a row.
+14. In an accepted census, rows of 0 people change no count or chance.
 
 ## Other rules
 The owner has decided these:

@@ -168,6 +168,9 @@ two. Use `-r` to pick regions that don't overlap, such as `-r Lowlands -r Upland
 
 ## Speed
 Time depends on the number of combinations and how they overlap, and hardly on the number of people.
+Rows of 0 people cost little more than reading them, which takes about 5 s for 800,000 rows. They're
+still checked, and give names their order and spelling, and a district with no others is listed.
+
 Counting the groups with an interpreter is the slow part, and `--direct` leaves it out of `chance`,
 `compare` and `between`. These times are for `chance` on four cores, with made-up counts.
 

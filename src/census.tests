@@ -9,14 +9,24 @@ fn refusal(text: [u8]) -> Text {
 }
 
 test "rows are grouped by district, and languages are sorted" {
-  census = parse(header + "North,German,5\nSouth,,2\nNorth,German+French,0\n")
+  census = parse(header + "North,German,5\nSouth,,2\nNorth,German+French,1\n")
   expect census.languages == ["French", "German"]
   expect census.districts == [
     District {
       name: "North",
-      population: [Cohort { languages: [1], people: 5 }, Cohort { languages: [0, 1], people: 0 }],
+      population: [Cohort { languages: [1], people: 5 }, Cohort { languages: [0, 1], people: 1 }],
     },
     District { name: "South", population: [Cohort { languages: [], people: 2 }] },
+  ]
+}
+
+test "a row of 0 people gives its names their order and spelling, and nothing else" {
+  census = parse(header + "SOUTH,GERMAN+French,0\nMoor,,0\nNorth,German,5\nSouth,German,2\n")
+  expect census.languages == ["French", "GERMAN"]
+  expect census.districts == [
+    District { name: "SOUTH", population: [Cohort { languages: [1], people: 2 }] },
+    District { name: "Moor", population: [] },
+    District { name: "North", population: [Cohort { languages: [1], people: 5 }] },
   ]
 }
 

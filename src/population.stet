@@ -47,7 +47,7 @@ pub spec fn has_no_empty_cohort(population: [Cohort]) -> Bool {
   every cohort in population { cohort.people > 0 }
 }
 
-// Returns the same people, with one cohort for each combination of languages.
+// Returns the same people, with one cohort for each combination of languages that somebody has.
 pub fn merged(population: [Cohort]) -> List<Cohort> {
   claim every languages: List<Language> {
     people_with(result, languages) == people_with(population, languages)
@@ -58,6 +58,7 @@ pub fn merged(population: [Cohort]) -> List<Cohort> {
 
   var people_by_languages = Map<List<Language>, Headcount>()
   for cohort in population {
+    if cohort.people == 0 { continue }
     people_by_languages.get_or_insert(cohort.languages, 0) += cohort.people
   }
 
