@@ -8,7 +8,7 @@ import ./groups {
   Group, Person, groups_of, has_an_interpreter, inside_groups, people_of, pooled_groups,
   shares_a_language, spanning_groups, spans_districts, spoken_by,
 }
-import ./population { Cohort, Language, people_with, pooled, residents }
+import ./population { Cohort, Language, headcount, people_with, pooled, residents }
 import ./talk { Question, Tally, tally }
 
 // The groups that are drawn from the districts at these two positions, with a member from each.
@@ -35,15 +35,15 @@ pub fn breakdown(districts: [District], question: Question) -> Breakdown {
   inside = total_inside(districts, own, question)
   everyone = census.combined(districts).population
 
-  // Two districts' people have been pooled already, and counting them again could take minutes.
-  if districts.size == 2 {
-    spanning = pairs[0].tally
-    all = spanning.plus(inside)
-    proof tallies_split(everyone, districts, question, all, spanning, inside)
-    return Breakdown { pairs, spanning, inside, all }
+  // If two districts have everyone, they've been counted, and doing it again could take minutes.
+  people = districts.map(district => headcount(district.population))
+  total = headcount(everyone)
+  all = if pairs.first_where(two => people[two.first] + people[two.second] == total) is some(pair) {
+    pair.tally.plus(own[pair.first].plus(own[pair.second]))
+  } else {
+    tally(everyone, question)
   }
 
-  all = tally(everyone, question)
   spanning = all.minus(inside)
   proof tallies_split(everyone, districts, question, all, spanning, inside)
   Breakdown { pairs, spanning, inside, all }
@@ -134,6 +134,8 @@ fn across(a: District, b: District, in_a: Tally, in_b: Tally, question: Question
   claim if is_given {
     result.counts(spanning_groups([a, b], question.size), question)
   }
+
+  if a.population.is_empty() or b.population.is_empty() { return Tally.empty() }
 
   both = pooled([a.population, b.population])
   all = tally(both, question)

@@ -59,7 +59,11 @@ pub fn comparison(
   standings.sort_with((a, b) => ranks_above(a, b))
   if places.size > 1 {
     everyone = District { ..census.combined(districts), name: level.combined_label(places.size) }
-    standings.push(standing(everyone, question))
+
+    // If one place has everyone, they've been counted, and doing it again could take minutes.
+    people = headcount(everyone.population).with_commas()
+    same = standings.first_where(each => each.count == people) else standing(everyone, question)
+    standings.push(Standing { ..same, name: everyone.name })
   }
 
   standings_table([level.heading, "People"], standings, question)
