@@ -39,7 +39,21 @@ pub fn breakdown(districts: [District], question: Question) -> Breakdown {
   people = districts.map(district => headcount(district.population))
   total = headcount(everyone)
   all = if pairs.first_where(two => people[two.first] + people[two.second] == total) is some(pair) {
-    pair.tally.plus(own[pair.first].plus(own[pair.second]))
+    in_either = own[pair.first].plus(own[pair.second])
+    in_both = pair.tally.plus(in_either)
+    proof two_have_everyone(everyone, districts, pair.first, pair.second)
+    proof two_tallies_split(
+      everyone,
+      districts[pair.first],
+      districts[pair.second],
+      question,
+      own[pair.first],
+      own[pair.second],
+      in_either,
+      in_both,
+      pair.tally,
+    )
+    in_both
   } else {
     tally(everyone, question)
   }
@@ -135,7 +149,15 @@ fn across(a: District, b: District, in_a: Tally, in_b: Tally, question: Question
     result.counts(spanning_groups([a, b], question.size), question)
   }
 
-  if a.population.is_empty() or b.population.is_empty() { return Tally.empty() }
+  if a.population.is_empty() or b.population.is_empty() {
+    prove if is_given {
+      Tally.empty().counts(spanning_groups([a, b], question.size), question)
+    } by {
+      nothing_spans(a, b, question, in_a, in_b, Tally.empty())
+    }
+
+    return Tally.empty()
+  }
 
   both = pooled([a.population, b.population])
   all = tally(both, question)
@@ -144,9 +166,7 @@ fn across(a: District, b: District, in_a: Tally, in_b: Tally, question: Question
   prove if is_given {
     spanning.counts(spanning_groups([a, b], question.size), question)
   } by {
-    tallies_grow([], a, question, Tally.empty(), in_a, in_a)
-    tallies_grow([a], b, question, in_a, in_b, inside)
-    tallies_split(both, [a, b], question, all, spanning, inside)
+    two_tallies_split(both, a, b, question, in_a, in_b, inside, all, spanning)
   }
 
   spanning

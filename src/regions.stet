@@ -223,19 +223,69 @@ MissingDistrict is Shown {
   }
 }
 
+spec fn MissingDistrict.is_about(self, row: Row) -> Bool {
+  same_name(@district, row.district) and same_name(@region, row.region)
+}
+
+// Says that the row puts a district that isn't among these in a region that's used.
+spec fn is_missing(row: Row, used: [Text], districts: [District]) -> Bool {
+  census.mentions(used, row.region)
+    and every district in districts { not same_name(district.name, row.district) }
+}
+
 // Returns the first row for each district that one of these regions lacks, in the file's order.
 pub fn Regions.missing_districts(
   self,
   used: [Text],
   districts: [District],
 ) -> List<MissingDistrict> {
+  // No region that's used lacks a district in silence.
+  claim every row in @rows {
+    if is_missing(row, used, districts) {
+      any found in result { found.is_about(row) }
+    }
+  }
+
+  // There are no false alarms, and no two for the same district and region.
+  claim every found in result {
+    any row in @rows {
+      row.line == found.line and found.is_about(row) and is_missing(row, used, districts)
+    }
+  }
+
+  claim result.all_distinct(found => (name_key(found.district), name_key(found.region)))
+
   if used.is_empty() { return [] }
 
   known = Set.of(districts.map(district => name_key(district.name)))
   spellings = Map.of(@names, name => (name_key(name), name))
   wanted = Set.of(used.map(name => name_key(name)))
   var missing = List<MissingDistrict>(), seen = Set<(Text, Text)>()
-  for row in @rows {
+  for done, row in @rows {
+    invariant every earlier in @rows[..done] {
+      if is_missing(earlier, used, districts) {
+        seen.has((name_key(earlier.district), name_key(earlier.region)))
+      }
+    }
+
+    invariant every key in seen {
+      any found in missing { key == (name_key(found.district), name_key(found.region)) }
+    }
+
+    invariant every found in missing {
+      seen.has((name_key(found.district), name_key(found.region)))
+    }
+
+    invariant every found in missing {
+      any earlier in @rows {
+        earlier.line == found.line
+          and found.is_about(earlier)
+          and is_missing(earlier, used, districts)
+      }
+    }
+
+    invariant missing.all_distinct(found => (name_key(found.district), name_key(found.region)))
+
     region = name_key(row.region)
     if not wanted.has(region) { continue }
 

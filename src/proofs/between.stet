@@ -343,6 +343,89 @@ proof fn tallies_grow(
   inside_grows(districts, added, question.size, :interpreted)
 }
 
+// The same as `tallies_split`, for two districts whose own groups are counted rightly.
+proof fn two_tallies_split(
+  pool: [Cohort],
+  a: District,
+  b: District,
+  question: Question,
+  in_a: Tally,
+  in_b: Tally,
+  inside: Tally,
+  all: Tally,
+  spanning: Tally,
+) {
+  require is_pool_of(pool, [a, b]), is_sum(inside, in_a, in_b), is_sum(all, spanning, inside)
+  require in_a.counts(pooled_groups(a.population, question.size), question)
+  require in_b.counts(pooled_groups(b.population, question.size), question)
+  claim all.counts(pooled_groups(pool, question.size), question)
+    == spanning.counts(spanning_groups([a, b], question.size), question)
+
+  tallies_grow([], a, question, Tally.empty(), in_a, in_a)
+  tallies_grow([a], b, question, in_a, in_b, inside)
+  tallies_split(pool, [a, b], question, all, spanning, inside)
+}
+
+// If one of two districts has nobody, the other is their pool, and has all its groups.
+proof fn nothing_spans(
+  a: District,
+  b: District,
+  question: Question,
+  in_a: Tally,
+  in_b: Tally,
+  zero: Tally,
+) {
+  require a.population.is_empty() or b.population.is_empty(), has_numbers(zero, question, 0, 0, 0)
+  require in_a.counts(pooled_groups(a.population, question.size), question)
+  require in_b.counts(pooled_groups(b.population, question.size), question)
+  claim zero.counts(spanning_groups([a, b], question.size), question)
+
+  if a.population.is_empty() {
+    two_tallies_split(b.population, a, b, question, in_a, in_b, in_b, in_b, zero)
+  } else {
+    two_tallies_split(a.population, a, b, question, in_a, in_b, in_a, in_a, zero)
+  }
+}
+
+spec fn people_without(population: [Cohort], languages: [Language]) -> Int {
+  population.sum(cohort => cohort.people) - people_with(population, languages)
+}
+
+// Districts have at least the people of any two of them, both with a combination and without it.
+proof fn at_least_two(districts: [District], first: Int, second: Int, languages: List<Language>) {
+  require 0 <= first < second
+  claim districts.sum(district => people_with(district.population, languages))
+    >= (if districts.get(first) is some(a) { people_with(a.population, languages) } else { 0 })
+      + (if districts.get(second) is some(b) { people_with(b.population, languages) } else { 0 })
+  claim districts.sum(district => district.population.sum(cohort => cohort.people))
+      - districts.sum(district => people_with(district.population, languages))
+    >= (if districts.get(first) is some(a) { people_without(a.population, languages) } else { 0 })
+      + (if districts.get(second) is some(b) { people_without(b.population, languages) } else { 0 })
+
+  if districts.last() is some(last) {
+    prove 0
+      <= people_with(last.population, languages)
+      <= last.population.sum(cohort => cohort.people)
+    at_least_two(districts[..districts.size - 1], first, second, languages)
+  }
+}
+
+proof fn two_have_everyone(pool: [Cohort], districts: [District], first: Int, second: Int) {
+  require 0 <= first < second < districts.size, is_pool_of(pool, districts)
+  require districts.sum(district => district.population.sum(cohort => cohort.people))
+    == districts[first].population.sum(cohort => cohort.people)
+      + districts[second].population.sum(cohort => cohort.people)
+  claim is_pool_of(pool, [districts[first], districts[second]])
+
+  prove every languages: List<Language> {
+    people_with(pool, languages)
+      == people_with(districts[first].population, languages)
+        + people_with(districts[second].population, languages)
+  } by {
+    at_least_two(districts, first, second, languages)
+  }
+}
+
 // Taking groups away never leaves a chance below 0 or above 1.
 pub proof fn all_are_possible(found: Breakdown, districts: [District], question: Question) {
   require every pair in found.pairs { is_right(pair, districts, question) }
