@@ -96,7 +96,6 @@ proof fn reorder(a: [List<Language>], b: [List<Language>], seats: Int, seated: G
     if b.find(last) is some(at) {
       others = a[..a.size - 1]
       rest = b[..at] + b[at + 1..]
-      prove b == b[..at] + [last] + b[at + 1..]
 
       single_out(b[..at], last, b[at + 1..], seats, seated, sort)
       reorder(others, rest, seats, seated, sort)
@@ -403,9 +402,6 @@ proof fn at_least_two(districts: [District], first: Int, second: Int, languages:
       + (if districts.get(second) is some(b) { people_without(b.population, languages) } else { 0 })
 
   if districts.last() is some(last) {
-    prove 0
-      <= people_with(last.population, languages)
-      <= last.population.sum(cohort => cohort.people)
     at_least_two(districts[..districts.size - 1], first, second, languages)
   }
 }
