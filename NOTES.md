@@ -1,7 +1,7 @@
 # Notes
 
 ## Open questions about the spec
-- **What should `between --by-region` print for regions that have people in common?** The ticket for `--overlap` has it list them, but that clashes with rules 3, 8 and 9. In its example, a pair from Lakeside and Southgate is wholly inside Lowlands, and also has one member from Metro and one from Lowlands, so it's under both "Just one" and "More than one". Pooling the two regions would also pair Lakeside's people with themselves. So for now that's refused. To answer it, we need to know which row such a group belongs in, and which groups are in the row for Lowlands and Metro.
+None.
 
 ## Rules that must always hold
 1. Every chance is exact: it's the number of groups that can talk, out of all the groups that could be chosen, however large the census is.
@@ -18,6 +18,7 @@
 12. With `--overlap`, no region that's used lacks one of its listed districts without a warning.
 13. No answer comes from a language's name with unequal brackets, or from a census or a regions file in which ditto marks hide a row.
 14. In an accepted census, rows of 0 people change no count or chance.
+15. `between --by-region` is refused for regions that have people in common.
 
 ## Other rules
 The owner has decided these:
@@ -29,6 +30,7 @@ The owner has decided these:
 - The user doesn't give the total population. So a file that's cut short after a row, or inside its last count, is read as a smaller census.
 - The interpreter count is exact, and never an estimate. Its present speed is accepted, so long as README.md gives the times.
 - `between` ranks its pairs as `compare` ranks districts. Ties keep the file's order, by the first name and then the second.
+- The limits that README.md lists under "Known limits" are accepted.
 
 These are our own choices:
 - People who speak no language are residents. They can be chosen, and then the group can't talk.

@@ -166,6 +166,15 @@ run that's refused warns of nothing. If the last row above were `Hilside,Metro`,
 since there's no line between them to talk across: a group could be both inside one and drawn from
 two. Use `-r` to pick regions that don't overlap, such as `-r Lowlands -r Uplands`.
 
+## Known limits
+- `Spanish; Castilian` is two languages, even in quotes.
+- `French only`, `French and German`, `NULL`, and names joined by anything but `+` or `;`, are each
+  one language, unless a rule above refuses them.
+- With `--overlap`, a lost row goes unnoticed, and two places with one name are one district.
+- `Aßen` and `Assen` are one name.
+- Only the last `--regions` is used.
+- `reach` can take minutes if nearly all sets tie.
+
 ## Speed
 Time depends on the number of combinations and how they overlap, and hardly on the number of people.
 Rows of 0 people cost little more than reading them, which takes about 5 s for 800,000 rows. They're
