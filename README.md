@@ -18,7 +18,8 @@ district who speak **exactly** that combination, so each person is in one row. L
 
 Join languages with `+` or `;`. An empty cell is for people who speak none, such as infants.
 Any name that isn't refused below is taken for one language, so spell each language just one way.
-Case, extra spaces and invisible characters don't matter, but accents and punctuation do.
+Case, extra spaces and invisible characters, such as DEL, don't matter, but accents and
+punctuation do.
 
 ### Slips that are refused
 These would give a believable, wrong answer, so every command refuses the census, and gives the line
@@ -214,10 +215,13 @@ options and each step's answer on to the next step, and printing are only tested
 The census, once its cells have been read:
 - A row is never counted if one of its names is recognized as a total, or as not a language.
   Recognizing those names is only tested.
+- A row is never counted if one of its languages has different numbers of `(` and `)`.
 - The check for two languages written as one, such as `French/German`, refuses a census if and only
   if it has such a name, as "Slips that are refused" describes it.
 - Each row's people end up once, in the district and the combination that the row names, whatever the
   order of the rows, or of the languages in a cell. No district or language is listed twice.
+- No district keeps a combination of 0 people, and nor do districts that are pooled. That this makes
+  such rows cheap is only tested.
 
 Districts and regions:
 - The districts selected are just those named, or all of them if none is. A selection is refused if
@@ -232,6 +236,8 @@ Districts and regions:
 - `--by-region` lists just the regions named, or if none is, all that have a district in the census.
   No region is listed twice. Each has, for each combination of languages, just the people of all its
   districts, whatever other regions those are in.
+- Given the regions that are used, the check behind the warnings finds each district that a row puts
+  in one of them and the census lacks. It finds each once for a region, and finds no other.
 - The check in `between --by-region` refuses the listed regions if and only if two of them have
   people in common. If it passes, those regions together have each selected person just once.
 
@@ -252,11 +258,14 @@ The proofs don't rule out a crash, or a run that takes too long. They rely on St
 on `name_key` in src/naming.stet to say when two names are the same.
 
 ## What's only tested
-- Reading the CSV, splitting a cell into languages, reading a count, and refusing a bad census.
+- Reading the CSV, splitting a cell into languages, reading a count, and refusing a bad census. That
+  includes refusing a census or a regions file in which stray quotes hide a row.
 - Refusing a regions file that has bad CSV or a blank name, accepting a good one, and the order and
   spelling of regions.
 - That `--overlap` changes no answer for a file that's accepted without it, and which district and
   regions are named when `between` is refused.
+- Which regions are checked for missing districts, that the warnings are printed, and their lines
+  and order.
 - Which names are totals or aren't languages, that a name is cut at just `,` and `/`, the line and
   the name that a slip is reported with, and that names which are only like a slip are accepted.
 - That names match whatever their case, spacing, invisible characters or way of typing an accent,
@@ -270,5 +279,5 @@ on `name_key` in src/naming.stet to say when two names are the same.
 - Rounding, reducing fractions, messages and exit codes.
 
 Besides examples, the tests draw small censuses and regions with mixed spellings and column orders,
-run each command on them, and compare every printed cell with a model that lists every group. A
-script runs the built program on a billion people.
+run each command on them, and compare every printed cell with a model that lists every group.
+Scripts run the built program on a billion people, and on 800,000 rows of 0.
