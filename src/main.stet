@@ -162,7 +162,8 @@ fn report_error(exit_code: u8, message: Str) -> u8 {
   io.report(exit_code, "shared-language: {system.unquoted_line(message)}")
 }
 
-fn main() -> u8 {
+// This is public for the tests in other modules that run whole commands.
+pub fn main() -> u8 {
   options = cli.read<Options>("shared-language") catch e { return cli.report(e) }
   if options.conflict() is some(reason) {
     return cli.report(cli.invalid("shared-language", reason))

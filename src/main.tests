@@ -1,33 +1,12 @@
 // These tests run the real main on a simulated machine.
 import random
-import server/scenarios { CommandResult, run_command, write_file }
+import server/scenarios { CommandResult, run_command }
+import ./commands { expect_refused, printed, refused, warning, with_files }
 import ./drawn
-
-// Within each district every pair can talk, and across the line only North's bilingual can.
-const two_districts = """
-  district,languages,people
-  North,French,2
-  North,French+German,1
-  South,German,2
-  """
-
-fn with_census(scene: fn()) {
-  scenarios.run(main, autostart: false, files: [("census.csv", two_districts)], scene)
-}
-
-fn printed(text: Str) -> CommandResult { CommandResult { stdout: "{text}\n" } }
-
-fn refused(exit_code: u8, message: Str) -> CommandResult {
-  CommandResult { exit_code, stderr: "shared-language: {message}\n" }
-}
-
-fn warning(line: Int, district: Str, region: Str) -> Text {
-  "shared-language: warning: regions file, line {line}: the census has no district called"
-    + " \"{district}\", so \"{region}\" is counted without it\n"
-}
+import ./samples { coast_and_hills, five_regions, three_regions, two_districts, valley, with_metro }
 
 test "chance pools the districts, and so includes pairs across the line" with scenarios {
-  with_census(() => {
+  with_files([("census.csv", two_districts)], () => {
     expect run_command("chance census.csv") == printed("""
       2 districts combined: 5 people, 10 possible groups of 2
 
@@ -40,7 +19,7 @@ test "chance pools the districts, and so includes pairs across the line" with sc
 }
 
 test "chance counts the groups that one member can bridge" with scenarios {
-  with_census(() => {
+  with_files([("census.csv", two_districts)], () => {
     expect run_command("chance census.csv --group 3") == printed("""
       2 districts combined: 5 people, 10 possible groups of 3
 
@@ -53,7 +32,7 @@ test "chance counts the groups that one member can bridge" with scenarios {
 }
 
 test "a district that's named twice isn't pooled with itself" with scenarios {
-  with_census(() => {
+  with_files([], () => {
     expect run_command("chance - -d South -d south", input: two_districts) == printed("""
       South: 2 people, 1 possible group of 2
 
@@ -66,7 +45,7 @@ test "a district that's named twice isn't pooled with itself" with scenarios {
 }
 
 test "a question with no answer is refused" with scenarios {
-  with_census(() => {
+  with_files([("census.csv", two_districts)], () => {
     expect run_command("chance census.csv -g 6") == refused(1, "can't choose 6 from 5 people")
     expect run_command("chance census.csv -d West")
       == refused(1, "there's no district called \"West\"")
@@ -76,7 +55,7 @@ test "a question with no answer is refused" with scenarios {
 }
 
 test "a wrong option or a missing file exits with 2" with scenarios {
-  with_census(() => {
+  with_files([("census.csv", two_districts)], () => {
     expect run_command("chance census.csv -g 1")
       == refused(2, "--group must be 2 to 100 (see --help)")
     expect run_command("chance absent.csv") == refused(2, "\"absent.csv\": no such file or folder")
@@ -84,7 +63,7 @@ test "a wrong option or a missing file exits with 2" with scenarios {
 }
 
 test "compare pools the people, and doesn't average the districts" with scenarios {
-  with_census(() => {
+  with_files([("census.csv", two_districts)], () => {
     expect run_command("compare census.csv -d South -d North") == printed("""
       Chance that 2 residents can all talk directly or through an interpreter
 
@@ -108,7 +87,7 @@ test "compare ranks by either way, then directly, and puts the too small last" w
     Plain,German,3
     Empty,German,0
     """
-  with_census(() => {
+  with_files([], () => {
     expect run_command("compare - -g 3", input: input) == printed("""
       Chance that 3 residents can all talk directly or through an interpreter
 
@@ -135,7 +114,7 @@ test "compare keeps the file's order between districts that tie" with scenarios 
     Mill,French,2
     """
   options = each("", "-d Dell -d East -d West -d Nook -d Mill")
-  with_census(() => {
+  with_files([], () => {
     expect run_command("compare - {options}", input: input) == printed("""
       Chance that 2 residents can all talk directly or through an interpreter
 
@@ -158,7 +137,7 @@ test "compare ranks by the exact chance, where the percentages are the same" wit
     Higher,French,100000001
     Higher,German,1
     """
-  with_census(() => {
+  with_files([], () => {
     expect run_command("compare - --direct", input: input) == printed("""
       Chance that 2 residents can all talk directly
 
@@ -180,7 +159,7 @@ test "reach lists the best set of each size" with scenarios {
     Hills,Romansh,500
     Hills,Italian,1500
     """
-  with_census(() => {
+  with_files([], () => {
     expect run_command("reach -", input: input) == printed("""
       2 districts combined: 12,000 people
 
@@ -202,14 +181,14 @@ test "reach lists the best set of each size" with scenarios {
 }
 
 test "reach says so when there's nobody to reach" with scenarios {
-  with_census(() => {
+  with_files([], () => {
     expect run_command("reach -", input: "district,languages,people\nMoor,French,0")
       == printed("Moor: 0 people\n\nNo language reaches anyone.")
   })
 }
 
 test "--direct leaves out the interpreter" with scenarios {
-  with_census(() => {
+  with_files([("census.csv", two_districts)], () => {
     expect run_command("chance census.csv -g 3 --direct") == printed("""
       2 districts combined: 5 people, 10 possible groups of 3
 
@@ -258,7 +237,7 @@ fn run_drawn(command: Str, sample: drawn.Drawn) -> drawn.Table? {
 test "each command prints what the model does for a drawn census" (seed: u32) with scenarios {
   set_time_limit(120s)
   sample = drawn.draw(seed)
-  with_census(() => {
+  with_files([], () => {
     expect run_drawn("reach", sample) == sample.reach()
     for size in 2..=4 {
       expect run_drawn("chance -g {size}", sample) == sample.chance(size)
@@ -270,7 +249,7 @@ test "each command prints what the model does for a drawn census" (seed: u32) wi
 test "between prints what the model does for a drawn census" (seed: u32) with scenarios {
   set_time_limit(120s)
   sample = drawn.draw(seed)
-  with_census(() => {
+  with_files([], () => {
     for size in 2..=4 {
       expect run_drawn("between -g {size}", sample) == sample.between(size)
     }
@@ -290,8 +269,7 @@ test "each command prints what the model does for regions that overlap" (seed: u
 }
 
 fn expect_as_drawn(sample: drawn.Drawn, by_region: Bool) {
-  with_census(() => {
-    write_file("regions.csv", sample.regions_csv())
+  with_files([("regions.csv", sample.regions_csv())], () => {
     for size in 2..=3 {
       expect run_drawn("compare -g {size}", sample) == sample.compare(size)
       expect run_drawn("between -g {size}", sample) == sample.between(size)
@@ -310,8 +288,7 @@ test "--overlap changes no answer for a file that's accepted without it" (
 ) with scenarios {
   set_time_limit(120s)
   sample = drawn.draw_with_regions(seed, by_region)
-  with_census(() => {
-    write_file("regions.csv", sample.regions_csv())
+  with_files([("regions.csv", sample.regions_csv())], () => {
     for command in ["chance -g 3", "compare -g 3", "between -g 3", "reach"] {
       line = "{command} - {sample.options()}"
       var expected = run_command(line, input: sample.csv)
@@ -337,7 +314,7 @@ test "rows of 0 people change no count or chance" (seed: u32) with scenarios {
     padded += row
   }
 
-  with_census(() => {
+  with_files([], () => {
     for command in ["chance - -g 3", "compare - -g 3", "between - -g 3", "reach -"] {
       expect run_command(command, input: padded) == run_command(command, input: plain)
     }
@@ -349,7 +326,7 @@ test "one bad row anywhere stops every command" (seed: u32) with scenarios {
   var lines = sample.csv.lines()
   at = 1 + Int(seed) % lines.size
   lines.insert(at, "x,x,x,x")  // Its district is never named on the command line.
-  with_census(() => {
+  with_files([], () => {
     for command in ["chance", "compare", "between", "reach"] {
       expect run_command("{command} - {sample.options()}", input: lines.join("\n"))
         == refused(1, "line {at + 1}: \"x\" isn't a number of people, written in digits alone")
@@ -367,7 +344,7 @@ test "a language is the same in Turkish capitals, or with a mark that can't be s
     ("Hebrew", "Hebrew\u{200f}"),
   )
   input = "district,languages,people\nNorth,{first},2\nNorth,{second},2\n"
-  with_census(() => {
+  with_files([], () => {
     expect run_command("chance - --direct", input: input) == printed("""
       North: 4 people, 6 possible groups of 2
 
@@ -379,7 +356,7 @@ test "a language is the same in Turkish capitals, or with a mark that can't be s
 
 test "a control character doesn't make another name" with scenarios {
   input = "district,languages,people\nA,French,3\nA\u{7f},French\u{7f},2\nA,Fre\u{0}nch,1\n"
-  with_census(() => {
+  with_files([], () => {
     expect run_command("compare -", input: input) == printed("""
       Chance that 2 residents can all talk directly or through an interpreter
 
@@ -399,7 +376,7 @@ test "a control character doesn't make None a language" with scenarios {
 
 test "a district that's named isn't missing the rows that have it in capitals" with scenarios {
   input = "district,languages,people\nİzmir,Turkish,2\nİZMİR,Kurdish,2\n"
-  with_census(() => {
+  with_files([], () => {
     expect run_command("chance - --direct -d İzmir", input: input) == printed("""
       İzmir: 4 people, 6 possible groups of 2
 
@@ -416,7 +393,7 @@ test "a row between two ditto marks isn't left out of the answer" with scenarios
     North,French,3,"
     North,German,5,"
     """
-  with_census(() => {
+  with_files([], () => {
     expect run_command("chance -", input: input)
       == refused(1, "line 3: a quote runs on to another line, and may be hiding a row")
   })
@@ -425,7 +402,7 @@ test "a row between two ditto marks isn't left out of the answer" with scenarios
 test "a row isn't left out if just a CR is between the ditto marks" with scenarios {
   reason = "line 3: a quote runs on to another line, and may be hiding a row"
   expect_refused("A,x,3\n\",y,4\r\",z,5\n", "A", reason)
-  with_census(() => {
+  with_files([("census.csv", two_districts)], () => {
     input = "district,region,note\nNorth,Upper,\nSouth,Lower,\"\rSouth,Upper,\"\n"
     expect run_command("chance census.csv --regions - --overlap -r Upper", input: input)
       == refused(1, "regions file, {reason}")
@@ -434,25 +411,13 @@ test "a row isn't left out if just a CR is between the ditto marks" with scenari
 
 test "columns that aren't used may have the same heading" with scenarios {
   input = "district,Symbol,languages,people,Symbol\nNorth,r,French,2,E\n"
-  with_census(() => {
+  with_files([], () => {
     expect run_command("reach -", input: input) == printed("""
       North: 2 people
 
       Languages  Reached      Share  Best set
               1        2  100.0000%  French
       """)
-  })
-}
-
-// Every command has to refuse these rows, whether or not `-d` picks out the district.
-fn expect_refused(rows: Str, district: Str, message: Str) {
-  input = "district,languages,people\n{rows}"
-  with_census(() => {
-    for command in ["chance", "compare", "between", "reach"] {
-      for options in ["", "-d {district}"] {
-        expect run_command("{command} - {options}", input: input) == refused(1, message)
-      }
-    }
   })
 }
 
@@ -513,7 +478,7 @@ test "a comma doesn't cut a name, and a district's brackets aren't checked" with
     A (north,"Arabic (Egyptian, other dialects)",2
     A (north,"Arabic (Egyptian, other dialects); Na (Mosuo)",1
     """
-  with_census(() => {
+  with_files([], () => {
     expect run_command("compare -", input: input) == printed("""
       Chance that 2 residents can all talk directly or through an interpreter
 
@@ -537,7 +502,7 @@ test "names that are only like a slip are accepted, and other columns are ignore
     A,Arabic,3
     A,Filipino/Tagalog,2
     """
-  with_census(() => {
+  with_files([], () => {
     expect run_command("compare -", input: like_totals) == printed("""
       Chance that 2 residents can all talk directly or through an interpreter
 
@@ -557,44 +522,13 @@ test "names that are only like a slip are accepted, and other columns are ignore
   })
 }
 
-const coast_and_hills = """
-  district,languages,people
-  Port,French,3
-  Cape,German,2
-  Ridge,German,4
-  Moor,French+German,1
-  Moor,Italian,1
-  Isle,Italian,1
-  """
-
-// Far has none of the census's districts, Port is also a district, and Ridge's row is repeated.
-const three_regions = """
-  code,Region,District
-  1,Far,Nowhere
-  2,Port,PORT
-  3,Hills,ridge
-  4,port,Cape
-  5,Hills,Moor
-  6,Sea,Isle
-  7,HILLS,Ridge
-  """
-
-fn with_regions(scene: fn()) {
-  scenarios.run(
-    main,
-    autostart: false,
-    files: [("c.csv", coast_and_hills), ("r.csv", three_regions)],
-    scene,
-  )
-}
-
 test "a district that's selected by its region and by name is pooled once" with scenarios {
   (files, input) = each(
     ("c.csv --regions r.csv", ""),
     ("- --regions r.csv", coast_and_hills),
     ("c.csv --regions -", three_regions),
   )
-  with_regions(() => {
+  with_files([("c.csv", coast_and_hills), ("r.csv", three_regions)], () => {
     expect run_command("chance {files} -r Hills -d Ridge -d Port", input: input) == printed("""
       3 districts combined: 9 people, 36 possible groups of 2
 
@@ -614,23 +548,20 @@ test "-r is just like naming each of the region's districts" with scenarios {
     ("--region Sea -r Hills -r SEA", "-d Ridge -d Moor -d Isle"),
     ("-r Sea -d Port", "-d Port -d Isle"),
   )
-  with_regions(() => {
+  with_files([("c.csv", coast_and_hills), ("r.csv", three_regions)], () => {
     result = run_command("{command} c.csv --regions r.csv {by_region}")
     expect result.exit_code == 0 and result == run_command("{command} c.csv {by_name}")
   })
 }
 
 test "a census with a region column is its own regions file" with scenarios {
-  with_regions(() => {
-    write_file(
-      "both.csv",
-      """
-        district,languages,people,region
-        North,French,2,Upper
-        South,German,2,Lower
-        North,French+German,1,Upper
-        """,
-    )
+  both = """
+    district,languages,people,region
+    North,French,2,Upper
+    South,German,2,Lower
+    North,French+German,1,Upper
+    """
+  with_files([("both.csv", both)], () => {
     result = run_command("reach both.csv --regions both.csv -r Upper")
     expect result.exit_code == 0 and result == run_command("reach both.csv -d North")
   })
@@ -639,7 +570,7 @@ test "a census with a region column is its own regions file" with scenarios {
 test "a mistake in the regions is refused, whatever is selected" with scenarios {
   command = each("chance", "compare", "between", "reach")
   options = each("", "-r Hills", "-d Port")
-  with_regions(() => {
+  with_files([("c.csv", coast_and_hills)], () => {
     line = "{command} c.csv --regions - {options}"
     expect run_command(line, input: three_regions.replace("6,Sea,Isle\n", ""))
       == refused(1, "the regions file gives no region for the district \"Isle\"")
@@ -653,7 +584,7 @@ test "a mistake in the regions is refused, whatever is selected" with scenarios 
 }
 
 test "regions that are missing or can't be read exit with 2" with scenarios {
-  with_regions(() => {
+  with_files([("c.csv", coast_and_hills)], () => {
     expect run_command("chance c.csv -r Hills")
       == refused(2, "-r (--region) needs --regions (see --help)")
     expect run_command("chance - --regions -", input: coast_and_hills)
@@ -664,7 +595,7 @@ test "regions that are missing or can't be read exit with 2" with scenarios {
 }
 
 test "compare --by-region pools each region's people" with scenarios {
-  with_regions(() => {
+  with_files([("c.csv", coast_and_hills), ("r.csv", three_regions)], () => {
     expect run_command("compare c.csv --regions r.csv --by-region -g 3") == printed("""
       Chance that 3 residents can all talk directly or through an interpreter
 
@@ -686,7 +617,7 @@ test "compare --by-region pools each region's people" with scenarios {
 test "a region has the place and spelling of its first row, even one for an absent district"
     with scenarios {
   input = "district,region\nNowhere,LOWER\nNorth,Upper\nSouth,Lower\n"
-  with_census(() => {
+  with_files([("census.csv", two_districts)], () => {
     expect run_command("compare census.csv --regions - --by-region --direct", input: input)
       == printed("""
         Chance that 2 residents can all talk directly
@@ -702,7 +633,7 @@ test "a region has the place and spelling of its first row, even one for an abse
 test "--by-region needs a regions file, and whole regions" with scenarios {
   command = each("compare", "between")
   reason = "--by-region can't be used with -d (--district), which may pick just part of a region"
-  with_regions(() => {
+  with_files([("c.csv", coast_and_hills), ("r.csv", three_regions)], () => {
     expect run_command("{command} c.csv --by-region")
       == refused(2, "--by-region needs --regions (see --help)")
     expect run_command("{command} c.csv --regions r.csv --by-region -d Cape")
@@ -712,17 +643,14 @@ test "--by-region needs a regions file, and whole regions" with scenarios {
 
 test "a command that lists no districts doesn't take --by-region" with scenarios {
   command = each("chance", "reach")
-  with_regions(() => {
+  with_files([("c.csv", coast_and_hills), ("r.csv", three_regions)], () => {
     expect run_command("{command} c.csv --regions r.csv --by-region")
       == refused(2, "unknown option --by-region (see --help)")
   })
 }
 
-const valley: [u8] = embed "../examples/valley.csv"
-
 test "between shows where the language barriers run" with scenarios {
-  with_census(() => {
-    write_file("valley.csv", valley)
+  with_files([("valley.csv", valley)], () => {
     expect run_command("between valley.csv") == printed("""
       Chance that 2 residents can all talk directly or through an interpreter
 
@@ -747,7 +675,7 @@ test "between keeps the file's order in a tie, and puts pairs with no groups las
     Isle,Italian,1
     """
   options = each("", "-d Isle -d South -d North -d Empty")
-  with_census(() => {
+  with_files([], () => {
     expect run_command("between - -g 3 {options}", input: input) == printed("""
       Chance that 3 residents can all talk directly or through an interpreter
 
@@ -774,7 +702,7 @@ test "between ranks by the exact chance, where the percentages are the same" wit
     Higher,French,10000000001
     Higher,German,1
     """
-  with_census(() => {
+  with_files([], () => {
     expect run_command("between - --direct", input: input) == printed("""
       Chance that 2 residents can all talk directly
 
@@ -790,7 +718,7 @@ test "between ranks by the exact chance, where the percentages are the same" wit
 }
 
 test "between --by-region names the regions in their file's order" with scenarios {
-  with_regions(() => {
+  with_files([("c.csv", coast_and_hills), ("r.csv", three_regions)], () => {
     expect run_command("between c.csv --regions r.csv --by-region -r hills -r Port --direct")
       == printed("""
         Chance that 2 residents can all talk directly
@@ -805,7 +733,7 @@ test "between --by-region names the regions in their file's order" with scenario
 }
 
 test "between has its last three rows even with too few people for a group" with scenarios {
-  with_census(() => {
+  with_files([("census.csv", two_districts)], () => {
     expect run_command("between census.csv -g 6 --direct") == printed("""
       Chance that 6 residents can all talk directly
 
@@ -819,7 +747,7 @@ test "between has its last three rows even with too few people for a group" with
 }
 
 test "between is refused for one district or one region, however often it's named" with scenarios {
-  with_regions(() => {
+  with_files([("c.csv", coast_and_hills), ("r.csv", three_regions)], () => {
     expect run_command("between c.csv --regions r.csv -d Isle -r Sea")
       == refused(1, "between needs two or more districts, and only one is selected")
     expect run_command("between c.csv --regions r.csv --by-region -r Hills -r hills")
@@ -827,38 +755,13 @@ test "between is refused for one district or one region, however often it's name
   })
 }
 
-// Metro has Lakeside, which is also in Lowlands, and Hillside, which is also in Uplands.
-const with_metro: [u8] = embed "../examples/overlap.csv"
-
-// Ferry, Coast and Health share Port, and Hills shares Ridge with Health and Moor with Rail.
-const five_regions = """
-  region,district
-  Ferry,Isle
-  Coast,Port
-  Coast,Cape
-  Hills,Ridge
-  Hills,Moor
-  Health,cape
-  HEALTH,Ridge
-  ferry,PORT
-  Coast,Isle
-  Health,Port
-  Health,Nowhere
-  Rail,Moor
-  Ferry,Isle
-  """
-
-fn with_overlap(scene: fn()) {
-  with_regions(() => {
-    write_file("valley.csv", valley)
-    write_file("metro.csv", with_metro)
-    write_file("five.csv", five_regions)
-    scene()
-  })
-}
-
 test "with --overlap, a region has every district that a row puts in it" with scenarios {
-  with_overlap(() => {
+  files: [(Str, [u8])] = [
+    ("c.csv", coast_and_hills),
+    ("valley.csv", valley),
+    ("metro.csv", with_metro),
+  ]
+  with_files(files, () => {
     expect run_command("chance valley.csv --regions metro.csv --overlap -r metro -g 3")
       == printed("""
         2 districts combined: 16,000 people, 682,538,672,000 possible groups of 3
@@ -890,7 +793,7 @@ test "-r is just like naming each district, where regions overlap too" with scen
     ("-r Lowlands", "-d Lakeside -d Southgate"),
     ("-r Metro -r Uplands -d Lakeside", "-d Lakeside -d Hillside"),
   )
-  with_overlap(() => {
+  with_files([("valley.csv", valley), ("metro.csv", with_metro)], () => {
     result = run_command("{command} valley.csv --regions metro.csv --overlap {by_region}")
     expect result.exit_code == 0 and result == run_command("{command} valley.csv {by_name}")
   })
@@ -898,7 +801,13 @@ test "-r is just like naming each district, where regions overlap too" with scen
 
 test "--by-region lists just the regions named, and not others that their districts are in"
     with scenarios {
-  with_overlap(() => {
+  files: [(Str, [u8])] = [
+    ("c.csv", coast_and_hills),
+    ("five.csv", five_regions),
+    ("valley.csv", valley),
+    ("metro.csv", with_metro),
+  ]
+  with_files(files, () => {
     expect run_command("compare valley.csv --regions metro.csv --overlap --by-region -r Metro")
       == printed("""
         Chance that 2 residents can all talk directly or through an interpreter
@@ -934,7 +843,7 @@ test "--by-region lists just the regions named, and not others that their distri
 
 test "compare lists regions that overlap in full, and has each person once in its last row"
     with scenarios {
-  with_overlap(() => {
+  with_files([("valley.csv", valley), ("metro.csv", with_metro)], () => {
     expect run_command("compare valley.csv --regions metro.csv --overlap --by-region -g 3")
       == printed("""
         Chance that 3 residents can all talk directly or through an interpreter
@@ -953,7 +862,7 @@ test "a region's row in compare is the same, whatever other regions its district
   others = each("", "Ridge,Sea\n", "Moor,Ferry\nRidge,Ferry\nMoor,Sea\nPort,Ferry\n")
   options = each("", "-r Hills", "-r Sea -r Hills")
   input = "district,region\n{others}Port,Sea\nCape,Sea\nIsle,Sea\nRidge,Hills\nMoor,Hills\n"
-  with_regions(() => {
+  with_files([("c.csv", coast_and_hills)], () => {
     result = run_command("compare c.csv --regions - --overlap --by-region {options}", input: input)
     expect drawn.cells(result.stdout).filter(row => row[0] == "Hills")
       == [["Hills", "6", "66.6667%", "66.6667%"]]
@@ -961,8 +870,7 @@ test "a region's row in compare is the same, whatever other regions its district
 }
 
 test "one person in two regions isn't paired with themselves" with scenarios {
-  with_census(() => {
-    write_file("isle.csv", "district,languages,people\nIsle,Italian,1")
+  with_files([("isle.csv", "district,languages,people\nIsle,Italian,1")], () => {
     line = "isle.csv --regions - --overlap --by-region --direct"
     input = "district,region\nIsle,Sea\nIsle,Ferry"
     expect run_command("compare {line}", input: input) == printed("""
@@ -986,7 +894,13 @@ fn shared_district(district: Str, first: Str, second: Str) -> CommandResult {
 }
 
 test "between is refused for regions that have people in common" with scenarios {
-  with_overlap(() => {
+  files: [(Str, [u8])] = [
+    ("c.csv", coast_and_hills),
+    ("five.csv", five_regions),
+    ("valley.csv", valley),
+    ("metro.csv", with_metro),
+  ]
+  with_files(files, () => {
     line = "between valley.csv --regions metro.csv --overlap --by-region"
     expect run_command(line) == shared_district("Lakeside", "Lowlands", "Metro")
     expect run_command("{line} -r Metro -r Uplands")
@@ -1000,8 +914,7 @@ test "between is refused for regions that have people in common" with scenarios 
 
 test "between accepts regions that share only districts with nobody in them" with scenarios {
   input = "district,region\nNorth,Upper\nSouth,Lower\nMoor,Upper\nMoor,Lower\nFar,Upper\nFar,Lower"
-  with_census(() => {
-    write_file("moor.csv", two_districts + "\nMoor,French,0")
+  with_files([("moor.csv", two_districts + "\nMoor,French,0")], () => {
     expect run_command("between moor.csv --regions - --overlap --by-region --direct", input: input)
       == CommandResult {
         ..printed("""
@@ -1021,7 +934,7 @@ test "between accepts regions that share only districts with nobody in them" wit
 test "the regions file's other rules hold with --overlap" with scenarios {
   command = each("chance", "compare", "between", "reach")
   input = "district,region\nLakeside,Lowlands\nHillside,Uplands\nLakeside,Metro\nHillside,Metro\n"
-  with_overlap(() => {
+  with_files([("valley.csv", valley)], () => {
     line = "{command} valley.csv --regions - --overlap -r Metro"
     expect run_command(line, input: input)
       == refused(1, "the regions file gives no region for the district \"Southgate\"")
@@ -1035,7 +948,7 @@ test "the regions file's other rules hold with --overlap" with scenarios {
 }
 
 test "regions that overlap need --overlap, and that needs a regions file" with scenarios {
-  with_overlap(() => {
+  with_files([("valley.csv", valley), ("metro.csv", with_metro)], () => {
     expect run_command("chance valley.csv --regions metro.csv -r Metro") == refused(
       1,
       "regions file, line 5: \"Lakeside\" can't be in both \"Lowlands\" and \"Metro\" without --overlap",
@@ -1048,8 +961,9 @@ test "regions that overlap need --overlap, and that needs a regions file" with s
 }
 
 test "a typo doesn't shrink a region without a warning" with scenarios {
-  with_overlap(() => {
-    write_file("typo.csv", with_metro.replace("Hillside,Metro", "Hilside,Metro"))
+  with_typo = with_metro.replace("Hillside,Metro", "Hilside,Metro")
+  a_and_b = "district,languages,people\nA,French,3\nB,German,2\n"
+  with_files([("valley.csv", valley), ("typo.csv", with_typo), ("two.csv", a_and_b)], () => {
     expect run_command("compare valley.csv --regions typo.csv --overlap --by-region -r Metro")
       == CommandResult {
         ..printed("""
@@ -1061,7 +975,6 @@ test "a typo doesn't shrink a region without a warning" with scenarios {
         stderr: warning(6, "Hilside", "Metro"),
       }
 
-    write_file("two.csv", "district,languages,people\nA,French,3\nB,German,2\n")
     input = "district,region\nA,North\nB,South\nA,Metro\nBee,Metro\n"
     expect run_command("reach two.csv --regions - --overlap -r metro", input: input)
       == CommandResult {
@@ -1099,14 +1012,14 @@ test "each district that a region in use lacks has one warning, in the file's or
     ("--overlap -d South", ""),
     ("--overlap", ""),
   )
-  with_census(() => {
+  with_files([("census.csv", two_districts)], () => {
     result = run_command("compare census.csv --regions - {options}", input: input)
     expect result.exit_code == 0 and result.stderr == expected
   })
 }
 
 test "a run that's refused warns of nothing" with scenarios {
-  with_overlap(() => {
+  with_files([("c.csv", coast_and_hills), ("five.csv", five_regions)], () => {
     line = "c.csv --regions five.csv --overlap -r Health"
     expect run_command("chance {line} -g 10") == refused(1, "can't choose 10 from 9 people")
     expect run_command("between {line} --by-region")
@@ -1119,7 +1032,7 @@ test "rows of 0 people don't make between slow" with scenarios {
   letters = "abcdefghijklmnopqrstuvwxyz".chars.map(letter => "{letter}")
   input = "district,languages,people\nEmpty,a,0\nA,a,3\nB,b,3\nA,a+b,2\n"
     + letters.map(lacked => "A,{letters.filter(letter => letter != lacked).join("+")},0\n").join("")
-  with_census(() => {
+  with_files([], () => {
     expect run_command("between -", input: input) == printed("""
       Chance that 2 residents can all talk directly or through an interpreter
 
