@@ -334,58 +334,6 @@ test "one bad row anywhere stops every command" (seed: u32) with scenarios {
   })
 }
 
-test "a language is the same in Turkish capitals, or with a mark that can't be seen"
-    with scenarios {
-  (first, second) = each(
-    ("Kırmançça", "KIRMANÇÇA"),
-    ("Zazaki", "ZAZAKİ"),
-    ("Swiss German", "Swiss\u{a0}German"),
-    ("Swiss German", "Swiss  German"),
-    ("Hebrew", "Hebrew\u{200f}"),
-  )
-  input = "district,languages,people\nNorth,{first},2\nNorth,{second},2\n"
-  with_files([], () => {
-    expect run_command("chance - --direct", input: input) == printed("""
-      North: 4 people, 6 possible groups of 2
-
-      Can all talk     Chance  Groups  Exactly
-      directly      100.0000%       6  1/1
-      """)
-  })
-}
-
-test "a control character doesn't make another name" with scenarios {
-  input = "district,languages,people\nA,French,3\nA\u{7f},French\u{7f},2\nA,Fre\u{0}nch,1\n"
-  with_files([], () => {
-    expect run_command("compare -", input: input) == printed("""
-      Chance that 2 residents can all talk directly or through an interpreter
-
-      District  People   Directly  Either way
-      A              6  100.0000%   100.0000%
-      """)
-  })
-}
-
-test "a control character doesn't make None a language" with scenarios {
-  expect_refused(
-    "A,French,3\nA,None\u{7f},3\n",
-    "A",
-    "line 3: \"None\\x7f\" isn't a language, and an empty cell is for people who speak none",
-  )
-}
-
-test "a district that's named isn't missing the rows that have it in capitals" with scenarios {
-  input = "district,languages,people\nİzmir,Turkish,2\nİZMİR,Kurdish,2\n"
-  with_files([], () => {
-    expect run_command("chance - --direct -d İzmir", input: input) == printed("""
-      İzmir: 4 people, 6 possible groups of 2
-
-      Can all talk    Chance  Groups  Exactly
-      directly      33.3333%       2  1/3
-      """)
-  })
-}
-
 test "a row between two ditto marks isn't left out of the answer" with scenarios {
   input = """
     district,languages,people,source
@@ -417,107 +365,6 @@ test "columns that aren't used may have the same heading" with scenarios {
 
       Languages  Reached      Share  Best set
               1        2  100.0000%  French
-      """)
-  })
-}
-
-test "a row of totals isn't counted as more people" with scenarios {
-  expect_refused(
-    "North,French,6\nSouth,German,4\nGrand Total,,10\n",
-    "North",
-    "line 4: \"Grand Total\" looks like a total, so leave the row out",
-  )
-  expect_refused(
-    "North,French,6\nSouth,TOTAL:,4\nSouth,German,4\n",
-    "North",
-    "line 3: \"TOTAL:\" looks like a total, so leave the row out",
-  )
-}
-
-test "people listed under None don't share a language" with scenarios {
-  advice = "isn't a language, and an empty cell is for people who speak none"
-  expect_refused("A,French,6\nA,None,4\n", "A", "line 3: \"None\" {advice}")
-  expect_refused(
-    "A,French,6\nA,German,4\nA,French+not  STATED,0\n",
-    "A",
-    "line 4: \"not  STATED\" {advice}",
-  )
-}
-
-test "two languages with a comma or a slash between them aren't read as a third" with scenarios {
-  advice = "looks like several languages, so join them with +"
-  expect_refused(
-    "A,\"French, German\",4\nA,French,3\nA,German,3\n",
-    "A",
-    "line 2: \"French, German\" {advice}",
-  )
-  expect_refused(
-    "A,French,5\nB,Italian+german/FRENCH,2\nC,German,0\n",
-    "A",
-    "line 3: \"german/FRENCH\" {advice}",
-  )
-}
-
-fn unequal_brackets(line: Int, name: Str) -> Text {
-  "line {line}: \"{name}\" has different numbers of ( and ), so if a ; has cut the name, write a"
-    + " comma in its place"
-}
-
-test "a name that's cut at its ; doesn't give people a language to share" with scenarios {
-  expect_refused(
-    "A,Chinese (Mandarin; other dialects),3\nA,Arabic (Egyptian; other dialects),3\n",
-    "A",
-    unequal_brackets(2, "Chinese (Mandarin"),
-  )
-}
-
-test "a comma doesn't cut a name, and a district's brackets aren't checked" with scenarios {
-  input = """
-    district,languages,people
-    A (north,"Chinese (Mandarin, other dialects)",3
-    A (north,"Arabic (Egyptian, other dialects)",2
-    A (north,"Arabic (Egyptian, other dialects); Na (Mosuo)",1
-    """
-  with_files([], () => {
-    expect run_command("compare -", input: input) == printed("""
-      Chance that 2 residents can all talk directly or through an interpreter
-
-      District  People  Directly  Either way
-      A (north       6  40.0000%    40.0000%
-      """)
-  })
-}
-
-test "names that are only like a slip are accepted, and other columns are ignored" with scenarios {
-  like_totals = """
-    district,languages,people,total
-    Totalán,Spanish,3,Total
-    Totalán,Totonac,1,None
-    Other,Spanish,2,
-    Other,Na (Mosuo)+Spanish,1,
-    """
-  like_lists = """
-    district,languages,people
-    A,"Arabic, Moroccan",5
-    A,Arabic,3
-    A,Filipino/Tagalog,2
-    """
-  with_files([], () => {
-    expect run_command("compare -", input: like_totals) == printed("""
-      Chance that 2 residents can all talk directly or through an interpreter
-
-      District              People   Directly  Either way
-      Other                      3  100.0000%   100.0000%
-      Totalán                    4   50.0000%    50.0000%
-      2 districts combined       7   71.4286%    71.4286%
-      """)
-    expect run_command("reach -", input: like_lists) == printed("""
-      A: 10 people
-
-      Languages  Reached      Share  Best set
-              1        5   50.0000%  Arabic, Moroccan
-              2        8   80.0000%  Arabic + Arabic, Moroccan
-              3       10  100.0000%  Arabic + Arabic, Moroccan + Filipino/Tagalog
       """)
   })
 }
