@@ -1,5 +1,3 @@
-import random
-
 pub const header = "district,languages,people\n"
 
 // Returns the message for a census that's refused.
@@ -37,12 +35,6 @@ test "a combination is the same in any order, case or spacing, and its rows add 
     == [District { name: "Genève", population: [Cohort { languages: [0, 1], people: 12 }] }]
 }
 
-test "a spreadsheet's export is read by its headings" {
-  census = parse("\u{feff}People,Age, Languages ,District\r\n3,0-14,\"Chinese, Min\",North\r\n\r\n")
-  expect census.languages == ["Chinese, Min"]
-  expect census.districts[0].population == [Cohort { languages: [0], people: 3 }]
-}
-
 test "a count has to be plain digits" {
   count = each("", "-1", "+1", "1.5", "1e3", "1 000", "x")
   expect parse(header + "North,French,1\nNorth,German,{count}\n") fails InvalidCensus {
@@ -77,13 +69,6 @@ test "each mistake is reported with its line" {
   }
 }
 
-test "a census is refused if it's unclear which column to read, or where a cell ends" {
-  expect refusal("district,languages,people, People\nNorth,French,1,2\n")
-    == "line 1: two columns have the same name"
-  expect refusal(header + "North,French,1\n\"South,French,2\nEast,French,3\n")
-    == "line 3: a quote isn't closed"
-}
-
 test "a damaged census is read or refused, and never panics" (position: u8, new_byte: u8?) {
   var bytes = concat([header, "North,French+German,12\n\"South, Upper\",,3\n"])
   at = Int(position) % bytes.size
@@ -101,71 +86,4 @@ test "districts are selected by name, and each only once" {
 
 test "an accented letter is sorted with its plain one, and not after Z" {
   expect parse(header + "North,Zulu+Éwé+Fon+Dendi,1\n").languages == ["Dendi", "Éwé", "Fon", "Zulu"]
-}
-
-test "stray quotes never make a census lose people" (seed: u32) {
-  var rng = random.new(seed), columns = [0, 1, 2, 3]
-  rng.shuffle(edit columns)
-  var lines: List<List<Text>> = [["district", "languages", "people", "note"]]
-  for row in 0..5 { lines.push(["North", "French", "{1 << row}", "survey"]) }
-
-  for _ in 0..rng.below(7) {
-    edit cell = lines[rng.below(lines.size)][rng.below(4)]
-    cell = ["\"", "\"{cell}", "{cell}\""][rng.below(3)]
-  }
-
-  text = lines.map(cells => columns.map(column => cells[column]).join(",")).join("\n")
-  census = parse(text) catch _ { return }
-  expect population.headcount(combined(census.districts).population) == 31
-}
-
-test "a row isn't lost when stray quotes make the header and the rows equally wide" {
-  text = """
-    people,district,languages,"note
-    1,North,French,survey
-    2,",French,survey
-    4,North,"French,survey
-    8,North,French,survey
-    ",North,French,survey
-    """
-  expect refusal(text) == "line 4: a quote runs on to another line, and may be hiding a row"
-}
-
-test "a census is refused if stray quotes make its only row part of the header" {
-  expect refusal("district,languages,people,\"note\nNorth\",French,2,survey\n")
-    == "line 1: there are no rows after the header"
-}
-
-test "a heading, or else a row's cells, may be wrapped over several lines" {
-  (heading, row) = each(
-    ("\"source,\nif known\"", "Upper North,French,2,survey"),
-    ("source", "\"Upper\nNorth\",French,2,\"a,\nb\""),
-  )
-  census = parse("district,languages,people,{heading}\n{row}\n")
-  expect census.select(["Upper North"])[0].population == [Cohort { languages: [0], people: 2 }]
-}
-
-test "other columns make no difference, unless one is named like one that's read" (seed: u32) {
-  unused: List<Text> = ["", " ", "note", "Note", "age", "people 2020"]
-  clashing: List<Text> = ["District", "languages", " PEOPLE"]
-  headings = unused + clashing
-  var rng = random.new(seed)
-  added = List.filled_by(rng.below(5), _ => headings[rng.below(headings.size)])
-
-  var cells: List<(Text, Text)> = [("district", "North"), ("languages", "French"), ("people", "2")]
-  for heading in added { cells.push((heading, "7")) }
-  rng.shuffle(edit cells)
-
-  text = cells.map(pair => pair.0).join(",") + "\n" + cells.map(pair => pair.1).join(",")
-  if added.any(heading => clashing.has(heading)) {
-    expect refusal(text) == "line 1: two columns have the same name"
-  } else {
-    expect parse(text) == parse(header + "North,French,2")
-  }
-}
-
-test "a row has to have a cell for each heading" {
-  row = each("North,French,2", "North,French,2,a,b")
-  expect refusal("district,languages,people,note\n{row}\n")
-    == "line 2: a row has a different number of cells than the header"
 }

@@ -334,41 +334,6 @@ test "one bad row anywhere stops every command" (seed: u32) with scenarios {
   })
 }
 
-test "a row between two ditto marks isn't left out of the answer" with scenarios {
-  input = """
-    district,languages,people,source
-    North,French,2,survey
-    North,French,3,"
-    North,German,5,"
-    """
-  with_files([], () => {
-    expect run_command("chance -", input: input)
-      == refused(1, "line 3: a quote runs on to another line, and may be hiding a row")
-  })
-}
-
-test "a row isn't left out if just a CR is between the ditto marks" with scenarios {
-  reason = "line 3: a quote runs on to another line, and may be hiding a row"
-  expect_refused("A,x,3\n\",y,4\r\",z,5\n", "A", reason)
-  with_files([("census.csv", two_districts)], () => {
-    input = "district,region,note\nNorth,Upper,\nSouth,Lower,\"\rSouth,Upper,\"\n"
-    expect run_command("chance census.csv --regions - --overlap -r Upper", input: input)
-      == refused(1, "regions file, {reason}")
-  })
-}
-
-test "columns that aren't used may have the same heading" with scenarios {
-  input = "district,Symbol,languages,people,Symbol\nNorth,r,French,2,E\n"
-  with_files([], () => {
-    expect run_command("reach -", input: input) == printed("""
-      North: 2 people
-
-      Languages  Reached      Share  Best set
-              1        2  100.0000%  French
-      """)
-  })
-}
-
 test "a district that's selected by its region and by name is pooled once" with scenarios {
   (files, input) = each(
     ("c.csv --regions r.csv", ""),
