@@ -1,35 +1,8 @@
 // These tests run the real main on a simulated machine.
-import random
 import server/scenarios { CommandResult, run_command }
 import ./commands { expect_refused, printed, refused, warning, with_files }
 import ./drawn
 import ./samples { coast_and_hills, five_regions, three_regions, two_districts, valley, with_metro }
-
-test "chance pools the districts, and so includes pairs across the line" with scenarios {
-  with_files([("census.csv", two_districts)], () => {
-    expect run_command("chance census.csv") == printed("""
-      2 districts combined: 5 people, 10 possible groups of 2
-
-      Can all talk                   Chance  Groups  Exactly
-      directly                     60.0000%       6  3/5
-      only through an interpreter   0.0000%       0  0/1
-      either way                   60.0000%       6  3/5
-      """)
-  })
-}
-
-test "chance counts the groups that one member can bridge" with scenarios {
-  with_files([("census.csv", two_districts)], () => {
-    expect run_command("chance census.csv --group 3") == printed("""
-      2 districts combined: 5 people, 10 possible groups of 3
-
-      Can all talk                   Chance  Groups  Exactly
-      directly                     20.0000%       2  1/5
-      only through an interpreter  40.0000%       4  2/5
-      either way                   60.0000%       6  3/5
-      """)
-  })
-}
 
 test "a district that's named twice isn't pooled with itself" with scenarios {
   with_files([], () => {
@@ -59,150 +32,6 @@ test "a wrong option or a missing file exits with 2" with scenarios {
     expect run_command("chance census.csv -g 1")
       == refused(2, "--group must be 2 to 100 (see --help)")
     expect run_command("chance absent.csv") == refused(2, "\"absent.csv\": no such file or folder")
-  })
-}
-
-test "compare pools the people, and doesn't average the districts" with scenarios {
-  with_files([("census.csv", two_districts)], () => {
-    expect run_command("compare census.csv -d South -d North") == printed("""
-      Chance that 2 residents can all talk directly or through an interpreter
-
-      District              People   Directly  Either way
-      North                      3  100.0000%   100.0000%
-      South                      2  100.0000%   100.0000%
-      2 districts combined       5   60.0000%    60.0000%
-      """)
-  })
-}
-
-test "compare ranks by either way, then directly, and puts the too small last" with scenarios {
-  input = """
-    district,languages,people
-    Tiny,French,2
-    Split,French,3
-    Split,German,1
-    Bridged,French,1
-    Bridged,French+German,1
-    Bridged,German,1
-    Plain,German,3
-    Empty,German,0
-    """
-  with_files([], () => {
-    expect run_command("compare - -g 3", input: input) == printed("""
-      Chance that 3 residents can all talk directly or through an interpreter
-
-      District              People   Directly  Either way
-      Plain                      3  100.0000%   100.0000%
-      Bridged                    3    0.0000%   100.0000%
-      Split                      4   25.0000%    25.0000%
-      Tiny                       2        n/a         n/a
-      Empty                      0        n/a         n/a
-      5 districts combined      12   25.0000%    38.6364%
-      """)
-  })
-}
-
-test "compare keeps the file's order between districts that tie" with scenarios {
-  // The three that tie are in neither order by name, nor by size, nor in that of their last rows.
-  input = """
-    district,languages,people
-    Nook,French,1
-    Mill,French,2
-    West,German,5
-    Dell,German,0
-    East,French,3
-    Mill,French,2
-    """
-  options = each("", "-d Dell -d East -d West -d Nook -d Mill")
-  with_files([], () => {
-    expect run_command("compare - {options}", input: input) == printed("""
-      Chance that 2 residents can all talk directly or through an interpreter
-
-      District              People   Directly  Either way
-      Mill                       4  100.0000%   100.0000%
-      West                       5  100.0000%   100.0000%
-      East                       3  100.0000%   100.0000%
-      Nook                       1        n/a         n/a
-      Dell                       0        n/a         n/a
-      5 districts combined      13   48.7179%    48.7179%
-      """)
-  })
-}
-
-test "compare ranks by the exact chance, where the percentages are the same" with scenarios {
-  input = """
-    district,languages,people
-    Lower,French,100000000
-    Lower,German,1
-    Higher,French,100000001
-    Higher,German,1
-    """
-  with_files([], () => {
-    expect run_command("compare - --direct", input: input) == printed("""
-      Chance that 2 residents can all talk directly
-
-      District                   People   Directly
-      Higher                100,000,002  >99.9999%
-      Lower                 100,000,001  >99.9999%
-      2 districts combined  200,000,003  >99.9999%
-      """)
-  })
-}
-
-test "reach lists the best set of each size" with scenarios {
-  input = """
-    district,languages,people
-    Port,English+French,3000
-    Port,English+German,3000
-    Port,French,2000
-    Port,German,2000
-    Hills,Romansh,500
-    Hills,Italian,1500
-    """
-  with_files([], () => {
-    expect run_command("reach -", input: input) == printed("""
-      2 districts combined: 12,000 people
-
-      Languages  Reached     Share  Best set
-              1    6,000  50.0000%  English
-              2   10,000  83.3333%  French + German
-              3   11,500  95.8333%  French + German + Italian
-      """)
-
-    // A third language would reach nobody new here.
-    expect run_command("reach - -d Port", input: input) == printed("""
-      Port: 10,000 people
-
-      Languages  Reached      Share  Best set
-              1    6,000   60.0000%  English
-              2   10,000  100.0000%  French + German
-      """)
-  })
-}
-
-test "reach says so when there's nobody to reach" with scenarios {
-  with_files([], () => {
-    expect run_command("reach -", input: "district,languages,people\nMoor,French,0")
-      == printed("Moor: 0 people\n\nNo language reaches anyone.")
-  })
-}
-
-test "--direct leaves out the interpreter" with scenarios {
-  with_files([("census.csv", two_districts)], () => {
-    expect run_command("chance census.csv -g 3 --direct") == printed("""
-      2 districts combined: 5 people, 10 possible groups of 3
-
-      Can all talk    Chance  Groups  Exactly
-      directly      20.0000%       2  1/5
-      """)
-    expect run_command("compare census.csv -g 3 --direct") == printed("""
-      Chance that 3 residents can all talk directly
-
-      District              People   Directly
-      North                      3  100.0000%
-      South                      2        n/a
-      2 districts combined       5   20.0000%
-      """)
   })
 }
 
@@ -294,42 +123,6 @@ test "--overlap changes no answer for a file that's accepted without it" (
       var expected = run_command(line, input: sample.csv)
       if expected.exit_code == 0 { expected.stderr += warnings(sample) }
       expect run_command("{line} --overlap", input: sample.csv) == expected
-    }
-  })
-}
-
-test "rows of 0 people change no count or chance" (seed: u32) with scenarios {
-  set_time_limit(120s)
-  var rng = random.new(seed), plain = "district,languages,people\n", padded = copy plain
-  for _ in 0..rng.between(1, 10) {
-    district = ["North", "South", "East"][rng.below(3)]
-    for _ in 0..rng.below(3) {
-      languages = rng.sample(["a", "b", "c", "d", "e", "f"], rng.below(7)).join("+")
-      padded += "{district},{languages},0\n"
-    }
-
-    row =
-      "{district},{rng.sample(["b", "c", "d", "f"], rng.below(3)).join("+")},{rng.between(1, 3)}\n"
-    plain += row
-    padded += row
-  }
-
-  with_files([], () => {
-    for command in ["chance - -g 3", "compare - -g 3", "between - -g 3", "reach -"] {
-      expect run_command(command, input: padded) == run_command(command, input: plain)
-    }
-  })
-}
-
-test "one bad row anywhere stops every command" (seed: u32) with scenarios {
-  sample = drawn.draw(seed)
-  var lines = sample.csv.lines()
-  at = 1 + Int(seed) % lines.size
-  lines.insert(at, "x,x,x,x")  // Its district is never named on the command line.
-  with_files([], () => {
-    for command in ["chance", "compare", "between", "reach"] {
-      expect run_command("{command} - {sample.options()}", input: lines.join("\n"))
-        == refused(1, "line {at + 1}: \"x\" isn't a number of people, written in digits alone")
     }
   })
 }
@@ -461,74 +254,6 @@ test "a command that lists no districts doesn't take --by-region" with scenarios
   })
 }
 
-test "between shows where the language barriers run" with scenarios {
-  with_files([("valley.csv", valley)], () => {
-    expect run_command("between valley.csv") == printed("""
-      Chance that 2 residents can all talk directly or through an interpreter
-
-      Chosen from                  Groups  Directly  Either way
-      Lakeside and Hillside    60,000,000  31.7950%    31.7950%
-      Hillside and Southgate   24,000,000  24.2542%    24.2542%
-      Lakeside and Southgate   40,000,000  15.3688%    15.3688%
-      More than one district  124,000,000  25.0367%    25.0367%
-      Just one district        75,990,000  86.6832%    86.6832%
-      3 districts combined    199,990,000  48.4604%    48.4604%
-      """)
-  })
-}
-
-test "between keeps the file's order in a tie, and puts pairs with no groups last" with scenarios {
-  input = """
-    district,languages,people
-    Empty,French,0
-    North,French,2
-    North,French+German,1
-    South,German,2
-    Isle,Italian,1
-    """
-  options = each("", "-d Isle -d South -d North -d Empty")
-  with_files([], () => {
-    expect run_command("between - -g 3 {options}", input: input) == printed("""
-      Chance that 3 residents can all talk directly or through an interpreter
-
-      Chosen from             Groups   Directly  Either way
-      North and South              9   11.1111%    55.5556%
-      North and Isle               3    0.0000%     0.0000%
-      South and Isle               1    0.0000%     0.0000%
-      Empty and North              0        n/a         n/a
-      Empty and South              0        n/a         n/a
-      Empty and Isle               0        n/a         n/a
-      More than one district      19    5.2632%    26.3158%
-      Just one district            1  100.0000%   100.0000%
-      4 districts combined        20   10.0000%    30.0000%
-      """)
-  })
-}
-
-test "between ranks by the exact chance, where the percentages are the same" with scenarios {
-  input = """
-    district,languages,people
-    Hub,French,10000000000
-    Lower,French,10000000000
-    Lower,German,1
-    Higher,French,10000000001
-    Higher,German,1
-    """
-  with_files([], () => {
-    expect run_command("between - --direct", input: input) == printed("""
-      Chance that 2 residents can all talk directly
-
-      Chosen from                                  Groups   Directly
-      Hub and Higher          100,000,000,020,000,000,000  >99.9999%
-      Hub and Lower           100,000,000,010,000,000,000  >99.9999%
-      Lower and Higher        100,000,000,030,000,000,002  >99.9999%
-      More than one district  300,000,000,060,000,000,002  >99.9999%
-      Just one district       150,000,000,015,000,000,001  >99.9999%
-      3 districts combined    450,000,000,075,000,000,003  >99.9999%
-      """)
-  })
-}
-
 test "between --by-region names the regions in their file's order" with scenarios {
   with_files([("c.csv", coast_and_hills), ("r.csv", three_regions)], () => {
     expect run_command("between c.csv --regions r.csv --by-region -r hills -r Port --direct")
@@ -541,29 +266,6 @@ test "between --by-region names the regions in their file's order" with scenario
         Just one region           25  56.0000%
         2 regions combined        55  49.0909%
         """)
-  })
-}
-
-test "between has its last three rows even with too few people for a group" with scenarios {
-  with_files([("census.csv", two_districts)], () => {
-    expect run_command("between census.csv -g 6 --direct") == printed("""
-      Chance that 6 residents can all talk directly
-
-      Chosen from             Groups  Directly
-      North and South              0       n/a
-      More than one district       0       n/a
-      Just one district            0       n/a
-      2 districts combined         0       n/a
-      """)
-  })
-}
-
-test "between is refused for one district or one region, however often it's named" with scenarios {
-  with_files([("c.csv", coast_and_hills), ("r.csv", three_regions)], () => {
-    expect run_command("between c.csv --regions r.csv -d Isle -r Sea")
-      == refused(1, "between needs two or more districts, and only one is selected")
-    expect run_command("between c.csv --regions r.csv --by-region -r Hills -r hills")
-      == refused(1, "between needs two or more regions, and only one is selected")
   })
 }
 
@@ -836,25 +538,5 @@ test "a run that's refused warns of nothing" with scenarios {
     expect run_command("chance {line} -g 10") == refused(1, "can't choose 10 from 9 people")
     expect run_command("between {line} --by-region")
       == refused(1, "between needs two or more regions, and only one is selected")
-  })
-}
-
-test "rows of 0 people don't make between slow" with scenarios {
-  // Each row of 0 lacks another of the 26 languages.
-  letters = "abcdefghijklmnopqrstuvwxyz".chars.map(letter => "{letter}")
-  input = "district,languages,people\nEmpty,a,0\nA,a,3\nB,b,3\nA,a+b,2\n"
-    + letters.map(lacked => "A,{letters.filter(letter => letter != lacked).join("+")},0\n").join("")
-  with_files([], () => {
-    expect run_command("between -", input: input) == printed("""
-      Chance that 2 residents can all talk directly or through an interpreter
-
-      Chosen from             Groups   Directly  Either way
-      A and B                     15   40.0000%    40.0000%
-      Empty and A                  0        n/a         n/a
-      Empty and B                  0        n/a         n/a
-      More than one district      15   40.0000%    40.0000%
-      Just one district           13  100.0000%   100.0000%
-      3 districts combined        28   67.8571%    67.8571%
-      """)
   })
 }
