@@ -1,3 +1,7 @@
+import server/scenarios { run_command }
+import ./commands { refused, with_files }
+import ./samples { coast_and_hills, three_regions, valley, with_metro }
+
 const header = "district,region\n"
 
 fn districts(names: [Text]) -> List<District> {
@@ -9,6 +13,8 @@ fn refusal(text: [u8]) -> Text {
   _ = parse(text, districts(["Port", "Cape"])) catch e { return "{e}" }
   "accepted"
 }
+
+// Files that are accepted
 
 test "a spreadsheet's export is read by its headings, and names match as in a census" {
   known = districts(["Genève", "Cape", "Ridge"])
@@ -30,6 +36,29 @@ test "characters that can't be seen don't make another district or region" {
   expect regions.district_names(["{mark}Coast"], known) == ["Port", "Cape"]
   expect refusal(header + "Port,{mark}\n") == "regions file, line 2: the region is blank"
 }
+
+test "a total holds no people here, so it isn't refused" {
+  expect refusal(header + "Port,Total\nCape,Total\nTotal,Total\n") == "accepted"
+}
+
+test "brackets aren't checked here" {
+  expect refusal(header + "Port,A (north\nCape,B)\nFar (east,B)\n") == "accepted"
+}
+
+test "a census with a region column is its own regions file" with scenarios {
+  both = """
+    district,languages,people,region
+    North,French,2,Upper
+    South,German,2,Lower
+    North,French+German,1,Upper
+    """
+  with_files([("both.csv", both)], () => {
+    result = run_command("reach both.csv --regions both.csv -r Upper")
+    expect result.exit_code == 0 and result == run_command("reach both.csv -d North")
+  })
+}
+
+// Mistakes
 
 test "each mistake is reported with the file and its line" {
   expect refusal("") == "regions file, line 1: the header has no column called \"district\""
@@ -62,19 +91,56 @@ test "each of the census's districts needs a region" {
     == "the regions file gives no region for the district \"Cape\""
 }
 
-test "a total holds no people here, so it isn't refused" {
-  expect refusal(header + "Port,Total\nCape,Total\nTotal,Total\n") == "accepted"
-}
-
-test "brackets aren't checked here" {
-  expect refusal(header + "Port,A (north\nCape,B)\nFar (east,B)\n") == "accepted"
-}
-
 test "a region with none of the census's districts is unknown, and so is a district's name" {
   known = districts(["Port"])
   regions = parse(header + "Nowhere,Far\nPort,Coast\n", known)
   name = each("Far", "Port", "")
   expect regions.district_names(["Coast", name], known) fails UnknownRegion { .. }
+}
+
+test "a mistake in the regions is refused, whatever is selected" with scenarios {
+  command = each("chance", "compare", "between", "reach")
+  options = each("", "-r Hills", "-d Port")
+  with_files([("c.csv", coast_and_hills)], () => {
+    line = "{command} c.csv --regions - {options}"
+    expect run_command(line, input: three_regions.replace("6,Sea,Isle\n", ""))
+      == refused(1, "the regions file gives no region for the district \"Isle\"")
+    expect run_command(line, input: three_regions + "\n8,Sea,cape") == refused(
+      1,
+      "regions file, line 9: \"cape\" can't be in both \"Port\" and \"Sea\" without --overlap",
+    )
+    expect run_command("{line} -r Far", input: three_regions)
+      == refused(1, "there's no region called \"Far\" among the census's districts")
+  })
+}
+
+test "regions that overlap need --overlap, and that needs a regions file" with scenarios {
+  with_files([("valley.csv", valley), ("metro.csv", with_metro)], () => {
+    expect run_command("chance valley.csv --regions metro.csv -r Metro") == refused(
+      1,
+      "regions file, line 5: \"Lakeside\" can't be in both \"Lowlands\" and \"Metro\" without --overlap",
+    )
+    for options in ["", "-r Metro", "--by-region"] {
+      expect run_command("compare valley.csv --overlap {options}")
+        == refused(2, "--overlap needs --regions (see --help)")
+    }
+  })
+}
+
+test "the regions file's other rules hold with --overlap" with scenarios {
+  command = each("chance", "compare", "between", "reach")
+  input = "district,region\nLakeside,Lowlands\nHillside,Uplands\nLakeside,Metro\nHillside,Metro\n"
+  with_files([("valley.csv", valley)], () => {
+    line = "{command} valley.csv --regions - --overlap -r Metro"
+    expect run_command(line, input: input)
+      == refused(1, "the regions file gives no region for the district \"Southgate\"")
+    expect run_command(line, input: input + "Southgate,Metro\nSouthgate,")
+      == refused(1, "regions file, line 7: the region is blank")
+    expect run_command(
+      "{line} -r Far",
+      input: input + "Southgate,Metro\nNowhere,Metro\nNowhere,Far",
+    ) == refused(1, "there's no region called \"Far\" among the census's districts")
+  })
 }
 
 test "the regions that are wanted are pooled in the file's order, or all that have a district" {
