@@ -1,7 +1,10 @@
 import server/scenarios { CommandResult, run_command }
 import ./commands { printed, refused, warning, with_files }
 import ./drawn
-import ./samples { coast_and_hills, five_regions, three_regions, two_districts, valley, with_metro }
+import ./samples {
+  coast_and_hills, five_regions, three_districts, three_regions, two_districts, valley, with_metro,
+  with_nation,
+}
 
 fn shared_district(district: Str, first: Str, second: Str) -> CommandResult {
   refused(
@@ -46,6 +49,20 @@ test "compare lists regions that overlap in full, and has each person once in it
         Lowlands            14,000  32.6192%    42.1969%
         3 regions combined  20,000  22.4904%    35.2710%
         """)
+  })
+}
+
+test "the last row of compare is that of a region that has everyone" with scenarios {
+  with_files([("c.csv", three_districts), ("r.csv", with_nation)], () => {
+    expect run_command("compare c.csv --regions r.csv --overlap --by-region -g 3") == printed("""
+      Chance that 3 residents can all talk directly or through an interpreter
+
+      Region              People  Directly  Either way
+      Coast                    6  25.0000%    55.0000%
+      Inland                   6  25.0000%    55.0000%
+      Nation                   9  10.7143%    28.5714%
+      3 regions combined       9  10.7143%    28.5714%
+      """)
   })
 }
 
@@ -98,6 +115,13 @@ test "between is refused for regions that have people in common" with scenarios 
   })
 }
 
+test "a refusal names the regions in the file's order, and not in that of -r" with scenarios {
+  with_files([("c.csv", three_districts), ("r.csv", with_nation)], () => {
+    expect run_command("between c.csv --regions r.csv --overlap --by-region -r Inland -r Coast")
+      == shared_district("Cape", "Coast", "Inland")
+  })
+}
+
 test "between accepts regions that share only districts with nobody in them" with scenarios {
   input = "district,region\nNorth,Upper\nSouth,Lower\nMoor,Upper\nMoor,Lower\nFar,Upper\nFar,Lower"
   with_files([("moor.csv", two_districts + "\nMoor,French,0")], () => {
@@ -113,6 +137,32 @@ test "between accepts regions that share only districts with nobody in them" wit
           2 regions combined        10   60.0000%
           """),
         stderr: warning(6, "Far", "Upper") + warning(7, "Far", "Lower"),
+      }
+  })
+}
+
+test "an interpreter can bridge regions that share only an empty district" with scenarios {
+  counts = """
+    district,languages,people
+    Port,French,3
+    Moor,French,0
+    Cape,German,2
+    Cape,French+German,1
+    """
+  two_regions = "district,region\nPort,West\nMoor,West\nMoor,East\nCape,East\nFen,East\n"
+  with_files([("c.csv", counts), ("r.csv", two_regions)], () => {
+    expect run_command("between c.csv --regions r.csv --overlap --by-region -g 3")
+      == CommandResult {
+        ..printed("""
+          Chance that 3 residents can all talk directly or through an interpreter
+
+          Chosen from           Groups   Directly  Either way
+          West and East             18   16.6667%    50.0000%
+          More than one region      18   16.6667%    50.0000%
+          Just one region            2  100.0000%   100.0000%
+          2 regions combined        20   25.0000%    55.0000%
+          """),
+        stderr: warning(6, "Fen", "East"),
       }
   })
 }

@@ -30,6 +30,33 @@ test "chance counts the groups that one member can bridge" with scenarios {
   })
 }
 
+test "one member can bridge the largest group" with scenarios {
+  input = """
+    district,languages,people
+    A,French,50
+    A,German,50
+    B,French+German,1
+    """
+  with_files([], () => {
+    expect run_command("chance - -g 100", input: input) == printed("""
+      2 districts combined: 101 people, 101 possible groups of 100
+
+      Can all talk                   Chance  Groups  Exactly
+      directly                      0.0000%       0  0/1
+      only through an interpreter  99.0099%     100  100/101
+      either way                   99.0099%     100  100/101
+      """)
+  })
+}
+
+test "chance is refused if the selected district has too few people" with scenarios {
+  input = "district,languages,people\nA,French,3\nB,French,5\n"
+  with_files([], () => {
+    expect run_command("chance - -g 4 -d A", input: input)
+      == refused(1, "can't choose 4 from 3 people")
+  })
+}
+
 test "--direct leaves out the interpreter" with scenarios {
   with_files([("census.csv", two_districts)], () => {
     expect run_command("chance census.csv -g 3 --direct") == printed("""
@@ -107,6 +134,29 @@ test "compare ranks by the exact chance, where the percentages are the same" wit
       Higher                100,000,002  >99.9999%
       Lower                 100,000,001  >99.9999%
       2 districts combined  200,000,003  >99.9999%
+      """)
+  })
+}
+
+test "compare rounds no chance to 0% or 100%, however close it is" with scenarios {
+  input = """
+    district,languages,people
+    Mute,,1000000000
+    Mute,French,2
+    Lower,French,100000000
+    Lower,German,1
+    Higher,French,100000001
+    Higher,German,1
+    """
+  with_files([], () => {
+    expect run_command("compare - --direct", input: input) == printed("""
+      Chance that 2 residents can all talk directly
+
+      District                     People   Directly
+      Higher                  100,000,002  >99.9999%
+      Lower                   100,000,001  >99.9999%
+      Mute                  1,000,000,002   <0.0001%
+      3 districts combined  1,200,000,005    2.7778%
       """)
   })
 }
@@ -260,6 +310,28 @@ test "reach lists the best set of each size" with scenarios {
       Languages  Reached      Share  Best set
               1    6,000   60.0000%  English
               2   10,000  100.0000%  French + German
+      """)
+  })
+}
+
+test "of sets that tie, reach takes the language that adds the most people" with scenarios {
+  input = """
+    district,languages,people
+    A,Zulu,20
+    A,Arabic+Zulu,5
+    A,Arabic+Dutch,3
+    A,Basque+Dutch,3
+    A,Arabic+Czech,2
+    A,Basque+Czech,2
+    """
+  with_files([], () => {
+    expect run_command("reach -", input: input) == printed("""
+      A: 35 people
+
+      Languages  Reached      Share  Best set
+              1       25   71.4286%  Zulu
+              2       31   88.5714%  Dutch + Zulu
+              3       35  100.0000%  Czech + Dutch + Zulu
       """)
   })
 }

@@ -52,3 +52,24 @@ pub const valley: [u8] = embed "../examples/valley.csv"
 
 // Metro has Lakeside, which is also in Lowlands, and Hillside, which is also in Uplands.
 pub const with_metro: [u8] = embed "../examples/overlap.csv"
+
+pub const three_districts = """
+  district,languages,people
+  Port,French,3
+  Cape,German,2
+  Cape,French+German,1
+  Ridge,Italian,2
+  Ridge,German+Italian,1
+  """
+
+// Coast and Inland share Cape, and have equally many people. Nation has everyone.
+pub const with_nation = """
+  district,region
+  Port,Coast
+  Cape,Coast
+  Ridge,Inland
+  Cape,Inland
+  Port,Nation
+  Cape,Nation
+  Ridge,Nation
+  """

@@ -17,6 +17,24 @@ test "a district that's named twice isn't pooled with itself" with scenarios {
   })
 }
 
+test "a district that's named twice has each of its rows in an export once" with scenarios {
+  input = "\u{feff}People,Age,Languages,District\r\n"
+    + "2,0-14,French,North\r\n"
+    + "1,0-14,French;German,North\r\n"
+    + "1,15+,german + FRENCH,NORTH\r\n"
+    + "1,15+,German,North\r\n"
+    + "1,0-14,,North\r\n"
+    + "9,15+,Italian,South\r\n"
+  with_files([], () => {
+    expect run_command("chance - -g 3 --direct -d north -d North", input: input) == printed("""
+      North: 6 people, 20 possible groups of 3
+
+      Can all talk    Chance  Groups  Exactly
+      directly      25.0000%       5  1/4
+      """)
+  })
+}
+
 test "a district that's selected by its region and by name is pooled once" with scenarios {
   (files, input) = each(
     ("c.csv --regions r.csv", ""),
