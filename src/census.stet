@@ -2,7 +2,7 @@
 part proofs/census
 
 import unicode
-import ./naming { is_blank, name_key }
+import ./naming { has_no_repeats, is_blank, mentions, name_key, same_name }
 import ./population { Cohort, Headcount, Language, has_no_empty_cohort, people_with }
 import ./sheet
 import ./slips
@@ -14,8 +14,6 @@ pub data District { name: Text, population: List<Cohort> }
 pub type Census { pub readonly languages: List<Text>, pub readonly districts: List<District> }
   claim are_different(@districts)
   claim every district in @districts { has_no_empty_cohort(district.population) }
-
-pub spec fn same_name(a: Text, b: Text) -> Bool { name_key(a) == name_key(b) }
 
 // No district is listed twice, however it's spelled.
 pub spec fn are_different(districts: [District]) -> Bool {
@@ -77,12 +75,6 @@ spec fn may_be_a_language(name: Text) -> Bool {
     and name.count("(") == name.count(")")
 }
 
-pub spec fn has_no_repeats(names: [Text]) -> Bool {
-  every later in 0..names.size {
-    every earlier in 0..later { not same_name(names[earlier], names[later]) }
-  }
-}
-
 // The positions among `names` of the languages that the row lists, in ascending order.
 spec fn combination(row: Row, names: [Text]) -> [Language] {
   range_list(0, names.size)
@@ -97,10 +89,6 @@ spec fn people_listed(rows: [Row], names: [Text], languages: [Language]) -> Int 
 spec fn rows_of(district: District, rows: [Row]) -> [Row] {
   key = name_key(district.name)
   rows.filter(row => row.district_key == key)
-}
-
-pub spec fn mentions(names: [Text], wanted: Text) -> Bool {
-  any name in names { same_name(name, wanted) }
 }
 
 const language_separators = ascii_set("+;")

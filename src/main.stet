@@ -2,6 +2,7 @@ import cli
 import io
 import system
 import ./census { District }
+import ./naming { mentions }
 import ./population { Language }
 import ./regions { MissingDistrict, people_in }
 import ./report { Level }
@@ -118,7 +119,7 @@ fn select(whole: census.Census, options: Options) -> Selection {
   } by {
     filter_same(
       whole.districts,
-      district => names.is_empty() or census.mentions(names, district.name),
+      district => names.is_empty() or mentions(names, district.name),
       district => known.covers(district.name, options.regions),
     )
   }

@@ -1,4 +1,4 @@
-// Decides when two names of a district, a language or a column are the same.
+// Decides when two names of a district, a region, a language or a column are the same.
 import unicode
 
 // Two names are the same if they have the same key. That leaves out their case, their spacing, how
@@ -22,3 +22,15 @@ fn is_unseen(char: Char) -> Bool {
 }
 
 pub fn is_blank(name: Str) -> Bool { name_key(name).is_empty() }
+
+pub spec fn same_name(a: Text, b: Text) -> Bool { name_key(a) == name_key(b) }
+
+pub spec fn mentions(names: [Text], wanted: Text) -> Bool {
+  any name in names { same_name(name, wanted) }
+}
+
+pub spec fn has_no_repeats(names: [Text]) -> Bool {
+  every later in 0..names.size {
+    every earlier in 0..later { not same_name(names[earlier], names[later]) }
+  }
+}

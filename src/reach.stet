@@ -25,7 +25,8 @@ pub fn people_reached(population: [Cohort], languages: [Language]) -> Headcount 
 }
 
 // Returns at most `size` languages that together reach the most people. Of the sets that tie, it
-// takes the one with the most widely spoken language, and then the one that's first by name.
+// prefers the most widely spoken language, then whichever adds the most people to those before it,
+// and between equals the first by name.
 pub fn best_set(population: [Cohort], size: SetSize) -> List<Language> {
   claim result.size <= size
   claim every rival: List<Language> {

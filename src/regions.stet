@@ -2,8 +2,8 @@
 part proofs/regions
 
 import unicode
-import ./census { District, are_different, has_no_repeats, same_name }
-import ./naming { is_blank, name_key }
+import ./census { District, are_different }
+import ./naming { has_no_repeats, is_blank, mentions, name_key, same_name }
 import ./population { Cohort, Language, headcount, people_with }
 import ./sheet
 
@@ -229,7 +229,7 @@ spec fn MissingDistrict.is_about(self, row: Row) -> Bool {
 
 // Says that the row puts a district that isn't among these in a region that's used.
 spec fn is_missing(row: Row, used: [Text], districts: [District]) -> Bool {
-  census.mentions(used, row.region)
+  mentions(used, row.region)
     and every district in districts { not same_name(district.name, row.district) }
 }
 
