@@ -1,51 +1,51 @@
-// Counts the groups that cross the lines between districts, and those that don't. Those that cross
-// are what's left of the pooled people's groups, once each district's own are taken away.
+// Counts the groups that cross the lines between places, and those that don't. Those that cross
+// are what's left of the pooled people's groups, once each place's own are taken away.
 part proofs/between
 
 import ./bridging
-import ./census { District }
 import ./groups {
   Group, Person, groups_of, has_an_interpreter, inside_groups, people_of, pooled_groups,
-  shares_a_language, spanning_groups, spans_districts, spoken_by,
+  shares_a_language, spanning_groups, spans_places, spoken_by,
 }
+import ./place { Place, are_different, combined }
 import ./population { Cohort, Language, headcount, people_with, pooled, residents }
 import ./talk { Question, Tally, tally }
 
-// The groups that are drawn from the districts at these two positions, with a member from each.
+// The groups that are drawn from the places at these two positions, with a member from each.
 pub data Pair { first: Size, second: Size, tally: Tally }
 
-// `pairs` is in the districts' order, by the first and then the second. Of `all` the groups, the
-// `spanning` ones have members from two or more districts, and the rest are `inside` one.
+// `pairs` is in the places' order, by the first and then the second. Of `all` the groups, the
+// `spanning` ones have members from two or more places, and the rest are `inside` one.
 pub data Breakdown { pairs: List<Pair>, spanning: Tally, inside: Tally, all: Tally }
 
-pub fn breakdown(districts: [District], question: Question) -> Breakdown {
+pub fn breakdown(places: [Place], question: Question) -> Breakdown {
   spec size = question.size
-  proved require census.are_different(districts)
-  claim every pair in result.pairs { is_right(pair, districts, question) }
-  claim lists_every_two(result.pairs, districts.size)
-  claim result.spanning.counts(spanning_groups(districts, size), question)
-  claim result.inside.counts(inside_groups(districts, size), question)
+  proved require are_different(places)
+  claim every pair in result.pairs { is_right(pair, places, question) }
+  claim lists_every_two(result.pairs, places.size)
+  claim result.spanning.counts(spanning_groups(places, size), question)
+  claim result.inside.counts(inside_groups(places, size), question)
 
   // No group is lost or is under both, and the whole is what `chance` counts.
   claim is_sum(result.all, result.spanning, result.inside)
-  claim result.all.counts(pooled_groups(census.combined(districts).population, size), question)
+  claim result.all.counts(pooled_groups(combined(places), size), question)
 
-  own = own_tallies(districts, question)
-  pairs = every_pair(districts, own, question)
-  inside = total_inside(districts, own, question)
-  everyone = census.combined(districts).population
+  own = own_tallies(places, question)
+  pairs = every_pair(places, own, question)
+  inside = total_inside(places, own, question)
+  everyone = combined(places)
 
-  // If two districts have everyone, they've been counted, and doing it again could take minutes.
-  people = districts.map(district => headcount(district.population))
+  // If two places have everyone, they've been counted, and doing it again could take minutes.
+  people = places.map(place => headcount(place.population))
   total = headcount(everyone)
   all = if pairs.first_where(two => people[two.first] + people[two.second] == total) is some(pair) {
     in_either = own[pair.first].plus(own[pair.second])
     in_both = pair.tally.plus(in_either)
-    proof two_have_everyone(everyone, districts, pair.first, pair.second)
+    proof two_have_everyone(everyone, places, pair.first, pair.second)
     proof two_tallies_split(
       everyone,
-      districts[pair.first],
-      districts[pair.second],
+      places[pair.first],
+      places[pair.second],
       question,
       own[pair.first],
       own[pair.second],
@@ -59,14 +59,14 @@ pub fn breakdown(districts: [District], question: Question) -> Breakdown {
   }
 
   spanning = all.minus(inside)
-  proof tallies_split(everyone, districts, question, all, spanning, inside)
+  proof tallies_split(everyone, places, question, all, spanning, inside)
   Breakdown { pairs, spanning, inside, all }
 }
 
-pub spec fn is_right(pair: Pair, districts: [District], question: Question) -> Bool {
-  pair.first < pair.second < districts.size
+pub spec fn is_right(pair: Pair, places: [Place], question: Question) -> Bool {
+  pair.first < pair.second < places.size
     and pair.tally.counts(
-      spanning_groups([districts[pair.first], districts[pair.second]], question.size),
+      spanning_groups([places[pair.first], places[pair.second]], question.size),
       question,
     )
 }
@@ -85,46 +85,46 @@ pub spec fn lists_every_two(pairs: [Pair], count: Int) -> Bool {
   }
 }
 
-// Each district has the tally of its own groups.
-spec fn are_own(own: [Tally], districts: [District], question: Question) -> Bool {
-  own.size == districts.size and every at, district in districts {
-    own[at].counts(pooled_groups(district.population, question.size), question)
+// Each place has the tally of its own groups.
+spec fn are_own(own: [Tally], places: [Place], question: Question) -> Bool {
+  own.size == places.size and every at, place in places {
+    own[at].counts(pooled_groups(place.population, question.size), question)
   }
 }
 
-fn own_tallies(districts: [District], question: Question) -> List<Tally> {
-  claim are_own(result, districts, question)
+fn own_tallies(places: [Place], question: Question) -> List<Tally> {
+  claim are_own(result, places, question)
 
-  var own = List.filled(districts.size, Tally.empty())
-  own.parallel_each((at, edit found) => { found = tally(districts[at].population, question) })
+  var own = List.filled(places.size, Tally.empty())
+  own.parallel_each((at, edit found) => { found = tally(places[at].population, question) })
   own
 }
 
-fn total_inside(districts: [District], own: [Tally], question: Question) -> Tally {
-  claim if are_own(own, districts, question) {
-    result.counts(inside_groups(districts, question.size), question)
+fn total_inside(places: [Place], own: [Tally], question: Question) -> Tally {
+  claim if are_own(own, places, question) {
+    result.counts(inside_groups(places, question.size), question)
   }
 
   var total = Tally.empty()
   for at, added in own {
     spec before = total
     total = total.plus(added)
-    prove if are_own(own, districts, question) {
-      total.counts(inside_groups(districts[..at + 1], question.size), question)
+    prove if are_own(own, places, question) {
+      total.counts(inside_groups(places[..at + 1], question.size), question)
     } by {
-      tallies_grow(districts[..at], districts[at], question, before, added, total)
+      tallies_grow(places[..at], places[at], question, before, added, total)
     }
   }
 
   total
 }
 
-fn every_pair(districts: [District], own: [Tally], question: Question) -> List<Pair> {
-  proved require are_own(own, districts, question)
-  claim every pair in result { is_right(pair, districts, question) }
-  claim lists_every_two(result, districts.size)
+fn every_pair(places: [Place], own: [Tally], question: Question) -> List<Pair> {
+  proved require are_own(own, places, question)
+  claim every pair in result { is_right(pair, places, question) }
+  claim lists_every_two(result, places.size)
 
-  positions = every_two(districts.size)
+  positions = every_two(places.size)
   var pairs = positions.map(((first, second)) => Pair { first, second, tally: Tally.empty() })
   pairs.parallel_each((at, edit pair) => {
     invariant pairs.size == positions.size
@@ -132,17 +132,17 @@ fn every_pair(districts: [District], own: [Tally], question: Question) -> List<P
       each_pair.first == positions[k].0 and each_pair.second == positions[k].1
     }
 
-    invariant every done in 0..at { is_right(pairs[done], districts, question) }
+    invariant every done in 0..at { is_right(pairs[done], places, question) }
 
     (first, second) = positions[at]
-    pair.tally = across(districts[first], districts[second], own[first], own[second], question)
+    pair.tally = across(places[first], places[second], own[first], own[second], question)
   })
 
   pairs
 }
 
-// Counts the groups that have a member from each of two districts, given each one's own groups.
-fn across(a: District, b: District, in_a: Tally, in_b: Tally, question: Question) -> Tally {
+// Counts the groups that have a member from each of two places, given each one's own groups.
+fn across(a: Place, b: Place, in_a: Tally, in_b: Tally, question: Question) -> Tally {
   spec is_given = in_a.counts(pooled_groups(a.population, question.size), question)
     and in_b.counts(pooled_groups(b.population, question.size), question)
   claim if is_given {

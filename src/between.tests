@@ -23,7 +23,7 @@ test "each count is that of listing the groups, and seeing where their members l
   direct_only: Bool,
 ) {
   set_time_limit(120s)
-  districts = List.filled_by(villages.size, at => District {
+  places = List.filled_by(villages.size, at => Place {
     name: "Village {at}",
     population: model.cohorts(villages[at]),
   })
@@ -31,7 +31,7 @@ test "each count is that of listing the groups, and seeing where their members l
   for size in 2..=4 {
     question = Question { size, direct_only }
     groups = model.groups_with_homes(villages.map(village => model.residents(village)), size)
-    found = breakdown(districts, question)
+    found = breakdown(places, question)
     expect found.all == tally_of(groups.map(group => group.1), question)
     expect found.spanning
       == tally_of(groups.filter(group => group.0.size > 1).map(group => group.1), question)

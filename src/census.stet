@@ -3,26 +3,16 @@ part proofs/census
 
 import unicode
 import ./naming { has_no_repeats, is_blank, mentions, name_key, same_name }
+import ./place { Place, are_different }
 import ./population { Cohort, Headcount, Language, has_no_empty_cohort, people_with }
 import ./sheet
 import ./slips
 
-pub data District { name: Text, population: List<Cohort> }
-
 // Languages are in the order of their names, so that no answer depends on the order of the rows.
 // Districts are in the order of the file. The people of all of them add up to an Int.
-pub type Census { pub readonly languages: List<Text>, pub readonly districts: List<District> }
+pub type Census { pub readonly languages: List<Text>, pub readonly districts: List<Place> }
   claim are_different(@districts)
   claim every district in @districts { has_no_empty_cohort(district.population) }
-
-// No district is listed twice, however it's spelled.
-pub spec fn are_different(districts: [District]) -> Bool {
-  every later in 0..districts.size {
-    every earlier in 0..later {
-      not same_name(districts[earlier].name, districts[later].name)
-    }
-  }
-}
 
 pub type Problem =
   | no_rows
@@ -86,7 +76,7 @@ spec fn people_listed(rows: [Row], names: [Text], languages: [Language]) -> Int 
   rows.sum(row => if combination(row, names) == languages { row.people } else { 0 })
 }
 
-spec fn rows_of(district: District, rows: [Row]) -> [Row] {
+spec fn rows_of(district: Place, rows: [Row]) -> [Row] {
   key = name_key(district.name)
   rows.filter(row => row.district_key == key)
 }
@@ -136,7 +126,7 @@ fn tabulate(rows: [Row]) -> Census {
   proof sum_by_groups(rows, row => row.district_key, by_district, row => row.people)
 
   groups = by_district.values()
-  var districts = List<District>()
+  var districts = List<Place>()
   for at, district_rows in groups {
     invariant districts.size == at
 
@@ -145,7 +135,7 @@ fn tabulate(rows: [Row]) -> Census {
 
     cohorts = district_rows.map(row => row.cohort(ids))
     proof cohorts_are_rows(district_rows, languages, ids, cohorts)
-    districts.push(District {
+    districts.push(Place {
       name: district_rows[0].district,
       population: population.merged(cohorts),
     })
@@ -281,7 +271,7 @@ UnknownDistrict is Shown {
 
 // Returns the districts with these names, or all of them if there are no names. One that's named
 // twice is returned once, or pooling would pair its people with themselves.
-pub fn Census.select(self, names: [Text]) -> List<District> {
+pub fn Census.select(self, names: [Text]) -> List<Place> {
   claim succeeds == every name in names {
     any district in @districts { same_name(district.name, name) }
   }
@@ -307,23 +297,4 @@ pub fn Census.select(self, names: [Text]) -> List<District> {
   }
 
   @districts.filter(district => wanted.has(name_key(district.name)))
-}
-
-// Returns the districts as one, which keeps its name if there's only one.
-pub fn combined(districts: [District]) -> District {
-  // A district that was pooled with itself would have its people paired with themselves.
-  proved require are_different(districts)
-  claim every languages: List<Language> {
-    people_with(result.population, languages)
-      == districts.sum(district => people_with(district.population, languages))
-  }
-
-  claim result.population.sum(cohort => cohort.people)
-    == districts.sum(district => district.population.sum(cohort => cohort.people))
-
-  if districts is [district] { return district }
-  District {
-    name: "{districts.size} districts combined",
-    population: population.pooled(districts.map(district => district.population)),
-  }
 }

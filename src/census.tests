@@ -17,11 +17,11 @@ test "rows are grouped by district, and languages are sorted" {
   census = parse(header + "North,German,5\nSouth,,2\nNorth,German+French,1\n")
   expect census.languages == ["French", "German"]
   expect census.districts == [
-    District {
+    Place {
       name: "North",
       population: [Cohort { languages: [1], people: 5 }, Cohort { languages: [0, 1], people: 1 }],
     },
-    District { name: "South", population: [Cohort { languages: [], people: 2 }] },
+    Place { name: "South", population: [Cohort { languages: [], people: 2 }] },
   ]
 }
 
@@ -33,7 +33,7 @@ test "a combination is the same in any order, case or spacing, and its rows add 
   census = parse(header + "Genève,Français+German,5\n GENE\u{300}VE , german ; FRANÇAIS , 7 \n")
   expect census.languages == ["Français", "German"]
   expect census.districts
-    == [District { name: "Genève", population: [Cohort { languages: [0, 1], people: 12 }] }]
+    == [Place { name: "Genève", population: [Cohort { languages: [0, 1], people: 12 }] }]
 }
 
 // Rows of 0 people
@@ -42,9 +42,9 @@ test "a row of 0 people gives its names their order and spelling, and nothing el
   census = parse(header + "SOUTH,GERMAN+French,0\nMoor,,0\nNorth,German,5\nSouth,German,2\n")
   expect census.languages == ["French", "GERMAN"]
   expect census.districts == [
-    District { name: "SOUTH", population: [Cohort { languages: [1], people: 2 }] },
-    District { name: "Moor", population: [] },
-    District { name: "North", population: [Cohort { languages: [1], people: 5 }] },
+    Place { name: "SOUTH", population: [Cohort { languages: [1], people: 2 }] },
+    Place { name: "Moor", population: [] },
+    Place { name: "North", population: [Cohort { languages: [1], people: 5 }] },
   ]
 }
 
@@ -152,7 +152,7 @@ test "one bad row anywhere stops every command" (seed: u32) with scenarios {
 test "districts are selected by name, and each only once" {
   census = parse(header + "North,French,1\nSouth,French,2\nEast,French,4\n")
   expect census.select([]) == census.districts
-  expect combined(census.select(["east", "North", "NORTH "]))
-    == District { name: "2 districts combined", population: [Cohort { languages: [0], people: 5 }] }
+  expect place.combined(census.select(["east", "North", "NORTH "]))
+    == [Cohort { languages: [0], people: 5 }]
   expect census.select(["North", "West"]) fails UnknownDistrict { name: "West" }
 }

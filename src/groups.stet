@@ -1,7 +1,7 @@
 // What the counts mean: every group is listed, and those that can talk are counted. Only claims use
 // this. A person is the list of languages that they speak.
-import ./census { District }
 import ./counting { choices }
+import ./place { Place }
 import ./population { Cohort, Language, residents }
 
 // Lists each way to fill the seats with different people, beside any who are seated already. The
@@ -58,41 +58,41 @@ pub spec fn pooled_groups(population: [Cohort], size: Int) -> [Group] {
   groups_of(residents(population), size, [])
 }
 
-// A person, with the position of the district that they live in.
+// A person, with the position of the place that they live in.
 pub spec data Person { home: Int, languages: List<Language> }
 
-pub spec fn people_of(districts: [District]) -> [Person] {
-  claim every person in result { 0 <= person.home < districts.size }
+pub spec fn people_of(places: [Place]) -> [Person] {
+  claim every person in result { 0 <= person.home < places.size }
   claim every person in result {
-    any district in districts {
-      any cohort in district.population { cohort.languages == person.languages }
+    any place in places {
+      any cohort in place.population { cohort.languages == person.languages }
     }
   }
 
-  last = districts.last() else return []
-  others = districts[..districts.size - 1]
+  last = places.last() else return []
+  others = places[..places.size - 1]
   people_of(others)
     + residents(last.population).map(languages => Person { home: others.size, languages })
 }
 
 pub spec fn spoken_by(group: [Person]) -> Group { group.map(member => member.languages) }
 
-pub spec fn spans_districts(group: [Person]) -> Bool {
+pub spec fn spans_places(group: [Person]) -> Bool {
   any a in group {
     any b in group { a.home != b.home }
   }
 }
 
-// The groups of these districts' people that have members from two or more of them.
-pub spec fn spanning_groups(districts: [District], size: Int) -> [Group] {
-  groups_of(people_of(districts), size, [])
-    .filter(group => spans_districts(group))
+// The groups of these places' people that have members from two or more of them.
+pub spec fn spanning_groups(places: [Place], size: Int) -> [Group] {
+  groups_of(people_of(places), size, [])
+    .filter(group => spans_places(group))
     .map(group => spoken_by(group))
 }
 
-// All their other groups, each of which is wholly inside one district.
-pub spec fn inside_groups(districts: [District], size: Int) -> [Group] {
-  groups_of(people_of(districts), size, [])
-    .filter(group => not spans_districts(group))
+// All their other groups, each of which is wholly inside one place.
+pub spec fn inside_groups(places: [Place], size: Int) -> [Group] {
+  groups_of(people_of(places), size, [])
+    .filter(group => not spans_places(group))
     .map(group => spoken_by(group))
 }

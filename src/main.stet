@@ -1,10 +1,11 @@
 import cli
 import io
 import system
-import ./census { District }
+import ./census
 import ./naming { mentions }
+import ./place { Place, are_different, people_in }
 import ./population { Language }
-import ./regions { MissingDistrict, people_in }
+import ./regions { MissingDistrict }
 import ./report { Level }
 import ./talk { Question }
 
@@ -81,14 +82,14 @@ fn read_file(file: cli.FileOrDash) -> List<u8> { io.reader_or_stdin(file.path())
 // The districts that the options select, and with --by-region, the regions to list in their place.
 // `missing` has the districts to warn of.
 data Selection {
-  districts: List<District>,
-  regions: List<District> = [],
+  districts: List<Place>,
+  regions: List<Place> = [],
   missing: List<MissingDistrict> = [],
 }
 
 fn select(whole: census.Census, options: Options) -> Selection {
   claim if succeeds {
-    census.are_different(result.districts) and census.are_different(result.regions)
+    are_different(result.districts) and are_different(result.regions)
   }
 
   // The regions that `between` lists have each of the selected people just once.
@@ -145,10 +146,10 @@ fn run(options: Options) -> Text {
   level = options.command.level()
   places = if level == :region { selected.regions } else { selected.districts }
   output = match options.command {
-    :chance(_, question) => report.chances(census.combined(selected.districts), question)
+    :chance(_, question) => report.chances(selected.districts, question)
     :compare(_, question, _) => report.comparison(places, selected.districts, question, level)
     :between(_, question, _) => report.crossings(places, question, level)
-    :reach(_) => report.best_languages(census.combined(selected.districts), whole.languages)
+    :reach(_) => report.best_languages(selected.districts, whole.languages)
   }
 
   // Nothing can refuse the run now, and a reader that stops early can't cut these off.

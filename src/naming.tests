@@ -1,7 +1,8 @@
 import random
 import server/scenarios { run_command }
-import ./census { District, header, parse, refusal }
+import ./census { header, parse, refusal }
 import ./commands { printed, with_files }
+import ./place { Place }
 import ./population { Cohort }
 
 // Each list has the ways to write one piece of a name. I is the capital of i in most languages, but
@@ -132,7 +133,7 @@ test "each control character is white space or can't be seen, and the first spel
   census = parse(header + "\"{name}\",\"{name}\",1\n{plain},{plain},2\n")
   expect census.languages == [name]
   expect census.select([plain])
-    == [District { name, population: [Cohort { languages: [0], people: 3 }] }]
+    == [Place { name, population: [Cohort { languages: [0], people: 3 }] }]
 }
 
 test "a control character doesn't make another name" with scenarios {

@@ -2,8 +2,8 @@
 part proofs/regions
 
 import unicode
-import ./census { District, are_different }
 import ./naming { has_no_repeats, is_blank, mentions, name_key, same_name }
+import ./place { Place, are_different, people_in }
 import ./population { Cohort, Language, headcount, people_with }
 import ./sheet
 
@@ -49,7 +49,7 @@ data Row { line: Int, district: Text, region: Text }
 
 // The file has to give a region for each of the census's districts, and may list others too.
 // A district can have several only if regions may overlap.
-pub fn parse(bytes: [u8], districts: [District], may_overlap: Bool = false) -> Regions {
+pub fn parse(bytes: [u8], districts: [Place], may_overlap: Bool = false) -> Regions {
   claim if succeeds {
     every district in districts { result.covers(district.name, []) }
   }
@@ -169,7 +169,7 @@ UnknownRegion is Shown {
 
 // Returns the names of the districts that are in these regions. A region that has none of them is
 // unknown, since naming no districts would select them all.
-pub fn Regions.district_names(self, wanted: [Text], districts: [District]) -> List<Text> {
+pub fn Regions.district_names(self, wanted: [Text], districts: [Place]) -> List<Text> {
   claim succeeds == every region in wanted {
     any district in districts { @puts(district.name, region) }
   }
@@ -228,17 +228,13 @@ spec fn MissingDistrict.is_about(self, row: Row) -> Bool {
 }
 
 // Says that the row puts a district that isn't among these in a region that's used.
-spec fn is_missing(row: Row, used: [Text], districts: [District]) -> Bool {
+spec fn is_missing(row: Row, used: [Text], districts: [Place]) -> Bool {
   mentions(used, row.region)
     and every district in districts { not same_name(district.name, row.district) }
 }
 
 // Returns the first row for each district that one of these regions lacks, in the file's order.
-pub fn Regions.missing_districts(
-  self,
-  used: [Text],
-  districts: [District],
-) -> List<MissingDistrict> {
+pub fn Regions.missing_districts(self, used: [Text], districts: [Place]) -> List<MissingDistrict> {
   // No region that's used lacks a district in silence.
   claim every row in @rows {
     if is_missing(row, used, districts) {
@@ -302,11 +298,6 @@ pub fn Regions.missing_districts(
   missing
 }
 
-// The number of these districts' people who speak exactly this combination of languages.
-pub spec fn people_in(districts: [District], languages: [Language]) -> Int {
-  districts.sum(district => people_with(district.population, languages))
-}
-
 // Says that a table lists the region, which it does if it's wanted or if none is named.
 pub spec fn is_listed(region: Text, wanted: [Text]) -> Bool {
   wanted.is_empty() or any name in wanted { same_name(name, region) }
@@ -319,7 +310,7 @@ pub spec fn Regions.covers(self, district: Text, wanted: [Text]) -> Bool {
 
 // Returns the wanted regions, or all of them if none is, in the order of the file. Each has the
 // people of all its districts pooled, and one with no districts is left out.
-pub fn Regions.pool(self, wanted: [Text], districts: [District]) -> List<District> {
+pub fn Regions.pool(self, wanted: [Text], districts: [Place]) -> List<Place> {
   // A district that was pooled with itself would have its people paired with themselves.
   proved require are_different(districts)
   claim are_different(result)
@@ -351,7 +342,7 @@ pub fn Regions.pool(self, wanted: [Text], districts: [District]) -> List<Distric
 
   listed = @listed(wanted)
   members = @members(districts)
-  var pooled = List<District>()
+  var pooled = List<Place>()
   for at, name in @names {
     invariant are_different(pooled)
     invariant every region in pooled {
@@ -396,7 +387,7 @@ pub fn Regions.pool(self, wanted: [Text], districts: [District]) -> List<Distric
     if not listed[at] or members[at].is_empty() { continue }
 
     populations = members[at].map(member => districts[member].population)
-    region = District { name, population: population.pooled(populations) }
+    region = Place { name, population: population.pooled(populations) }
     prove @puts(districts[members[at][0]].name, name)
     proof pooled_members(self, at, districts, members[at], populations, region)
     pooled.push(region)
@@ -407,7 +398,7 @@ pub fn Regions.pool(self, wanted: [Text], districts: [District]) -> List<Distric
 }
 
 // Says that nobody is in two of the regions that are listed.
-pub spec fn Regions.are_apart(self, wanted: [Text], districts: [District]) -> Bool {
+pub spec fn Regions.are_apart(self, wanted: [Text], districts: [Place]) -> Bool {
   every district in districts {
     every a in @names {
       every b in @names {
@@ -432,7 +423,7 @@ SharedDistrict is Shown {
 }
 
 // Fails if anybody is in two of the regions that `pool` returns.
-pub fn Regions.check_apart(self, wanted: [Text], districts: [District]) {
+pub fn Regions.check_apart(self, wanted: [Text], districts: [Place]) {
   claim succeeds == @are_apart(wanted, districts)
 
   listed = @listed(wanted)
@@ -456,7 +447,7 @@ fn Regions.listed(self, wanted: [Text]) -> List<Bool> {
 }
 
 // Returns the positions of each region's districts, by the region's position.
-fn Regions.members(self, districts: [District]) -> List<List<Size>> {
+fn Regions.members(self, districts: [Place]) -> List<List<Size>> {
   claim result.size == @names.size
   claim every at, found in result { found == positions_in(self, at, districts, districts.size) }
 

@@ -4,9 +4,7 @@ import ./samples { coast_and_hills, three_regions, valley, with_metro }
 
 const header = "district,region\n"
 
-fn districts(names: [Text]) -> List<District> {
-  names.map(name => District { name, population: [] })
-}
+fn districts(names: [Text]) -> List<Place> { names.map(name => Place { name, population: [] }) }
 
 // Returns the message for a regions file that's refused, given a census of Port and Cape.
 fn refusal(text: [u8]) -> Text {

@@ -3,9 +3,9 @@ import big { Integer }
 import printf
 import unicode
 import ./between
-import ./census { District }
 import ./chance { Chance }
-import ./population { headcount }
+import ./place { Place, are_different, combined }
+import ./population { Cohort, headcount }
 import ./reach { best_set, max_set_size, people_reached }
 import ./talk { Chances, Question, Tally }
 
@@ -15,9 +15,12 @@ TooFewPeople is Shown {
   fn text(self) -> Text { "can't choose {@needed} from {people_text(@people)}" }
 }
 
-pub fn chances(district: District, question: Question) -> Text {
-  people = headcount(district.population)
-  Chances { direct, interpreted, either_way } = talk.chances(district.population, question)
+pub fn chances(districts: [Place], question: Question) -> Text {
+  proved require are_different(districts)
+
+  everyone = combined(districts)
+  people = headcount(everyone)
+  Chances { direct, interpreted, either_way } = talk.chances(everyone, question)
     else fail TooFewPeople { people, needed: question.size }
 
   var rows: List<List<Text>> = [["Can all talk", "Chance", "Groups", "Exactly"]]
@@ -26,7 +29,8 @@ pub fn chances(district: District, question: Question) -> Text {
   if either_way is some(odds) { rows.push(chance_row("either way", odds)) }
 
   groups = if people == question.size { "group" } else { "groups" }
-  title = "{heading(district)}, {count_text(direct.out_of)} possible {groups} of {question.size}"
+  title =
+    "{heading(districts, people)}, {count_text(direct.out_of)} possible {groups} of {question.size}"
   "{title}\n\n{unicode.format_table(rows, [:left, :right, :right, :left])}"
 }
 
@@ -34,59 +38,59 @@ fn chance_row(label: Str, odds: Chance) -> List<Text> {
   [label, odds.percent(), count_text(odds.cases), odds.fraction()]
 }
 
-// What the rows of a table are about. A region comes as a District with its districts' people.
+// What the rows of a table are about.
 pub table Level | heading: Str | noun: Str {
   district      | "District"   | "district"
   region        | "Region"     | "region"
 }
 
-fn Level.combined_label(self, count: Int) -> Text { "{count} {@noun}s combined" }
+// What the people of all these places are called.
+fn Level.combined_label(self, places: [Place]) -> Text {
+  if places is [place] { place.name } else { "{places.size} {@noun}s combined" }
+}
 
 // A line in a comparison. `count` is its number of people or of groups, as it's printed.
 data Standing { name: Text, count: Text, chances: Chances? }
 
 // Lists the places from the likeliest to talk, and then all their people. Those are pooled from the
 // districts that make up the places, so that nobody is there twice.
-pub fn comparison(
-  places: [District],
-  districts: [District],
-  question: Question,
-  level: Level,
-) -> Text {
-  proved require census.are_different(districts)
+pub fn comparison(places: [Place], districts: [Place], question: Question, level: Level) -> Text {
+  proved require are_different(districts)
 
-  var standings = places.map(place => standing(place, question))
+  var standings = places.map(place => standing(place.name, place.population, question))
   standings.sort_with((a, b) => ranks_above(a, b))
   if places.size > 1 {
-    everyone = District { ..census.combined(districts), name: level.combined_label(places.size) }
+    everyone = combined(districts)
+    label = level.combined_label(places)
 
     // If one place has everyone, they've been counted, and doing it again could take minutes.
-    people = headcount(everyone.population).with_commas()
-    same = standings.first_where(each => each.count == people) else standing(everyone, question)
-    standings.push(Standing { ..same, name: everyone.name })
+    people = headcount(everyone).with_commas()
+    same =
+      standings.first_where(each => each.count == people) else standing(label, everyone, question)
+    standings.push(Standing { ..same, name: label })
   }
 
   standings_table([level.heading, "People"], standings, question)
 }
 
-// Lists every two districts from the likeliest to talk across their line, and then the groups of
-// all the districts.
-pub fn crossings(districts: [District], question: Question, level: Level) -> Text {
-  proved require census.are_different(districts)
+// Lists every two places from the likeliest to talk across their line, and then the groups of
+// all the places.
+pub fn crossings(places: [Place], question: Question, level: Level) -> Text {
+  proved require are_different(places)
 
-  if districts.size < 2 { fail NothingBetween { level } }
+  if places.size < 2 { fail NothingBetween { level } }
 
-  found = between.breakdown(districts, question)
-  proof between.all_are_possible(found, districts, question)
+  found = between.breakdown(places, question)
+  proof between.all_are_possible(found, places, question)
   var standings = found.pairs.map(pair => {
-    name = "{districts[pair.first].name} and {districts[pair.second].name}"
+    name = "{places[pair.first].name} and {places[pair.second].name}"
     tally_standing(name, pair.tally, question)
   })
 
   standings.sort_with((a, b) => ranks_above(a, b))
   standings.push(tally_standing("More than one {level.noun}", found.spanning, question))
   standings.push(tally_standing("Just one {level.noun}", found.inside, question))
-  standings.push(tally_standing(level.combined_label(districts.size), found.all, question))
+  standings.push(tally_standing(level.combined_label(places), found.all, question))
   standings_table(["Chosen from", "Groups"], standings, question)
 }
 
@@ -111,11 +115,11 @@ fn standings_table(take header: List<Text>, standings: [Standing], question: Que
   "{title}\n\n{unicode.format_table(rows, [:left, :right, :right, :right])}"
 }
 
-fn standing(district: District, question: Question) -> Standing {
+fn standing(name: Str, population: [Cohort], question: Question) -> Standing {
   Standing {
-    name: district.name,
-    count: headcount(district.population).with_commas(),
-    chances: talk.chances(district.population, question),
+    name,
+    count: headcount(population).with_commas(),
+    chances: talk.chances(population, question),
   }
 }
 
@@ -146,12 +150,15 @@ fn Standing.row(self, column_count: Size) -> List<Text> {
 
 // Lists the best set of each size, up to three. A size that reaches nobody new is left out, so the
 // last row is the smallest set that reaches the most.
-pub fn best_languages(district: District, names: [Text]) -> Text {
-  people = headcount(district.population)
+pub fn best_languages(districts: [Place], names: [Text]) -> Text {
+  proved require are_different(districts)
+
+  everyone = combined(districts)
+  people = headcount(everyone)
   var rows: List<List<Text>> = [["Languages", "Reached", "Share", "Best set"]], most_reached = 0
   for size in 1..=max_set_size {
-    chosen = best_set(district.population, size)
-    reached = people_reached(district.population, chosen)
+    chosen = best_set(everyone, size)
+    reached = people_reached(everyone, chosen)
     if reached <= most_reached { continue }
 
     most_reached = reached
@@ -161,14 +168,15 @@ pub fn best_languages(district: District, names: [Text]) -> Text {
   }
 
   if most_reached == 0 {
-    return "{heading(district)}\n\nNo language reaches anyone.\n"
+    return "{heading(districts, people)}\n\nNo language reaches anyone.\n"
   }
 
-  "{heading(district)}\n\n{unicode.format_table(rows, [:right, :right, :right, :left])}"
+  "{heading(districts, people)}\n\n{unicode.format_table(rows, [:right, :right, :right, :left])}"
 }
 
-fn heading(district: District) -> Text {
-  "{printf.replace_control_chars(district.name)}: {people_text(headcount(district.population))}"
+fn heading(districts: [Place], people: Int) -> Text {
+  label = Level.district.combined_label(districts)
+  "{printf.replace_control_chars(label)}: {people_text(people)}"
 }
 
 fn people_text(people: Int) -> Text { people.with_noun("person", "people") }

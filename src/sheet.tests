@@ -1,7 +1,8 @@
 import random
 import server/scenarios { run_command }
-import ./census { combined, header, parse, refusal }
+import ./census { header, parse, refusal }
 import ./commands { expect_refused, printed, refused, with_files }
+import ./place { combined }
 import ./population { Cohort }
 import ./samples { two_districts }
 
@@ -144,7 +145,7 @@ test "stray quotes never make a census lose people" (seed: u32) {
 
   text = lines.map(cells => columns.map(column => cells[column]).join(",")).join("\n")
   census = parse(text) catch _ { return }
-  expect population.headcount(combined(census.districts).population) == 31
+  expect population.headcount(combined(census.districts)) == 31
 }
 
 test "a row isn't lost when stray quotes make the header and the rows equally wide" {

@@ -1,5 +1,5 @@
-// Why taking each district's own groups from the pooled people's leaves just those that span two or
-// more districts.
+// Why taking each place's own groups from the pooled people's leaves just those that span two or
+// more places.
 part of between
 
 // The three sorts of group that a Tally counts.
@@ -113,18 +113,18 @@ proof fn count_residents(population: [Cohort], person: List<Language>) {
   if population.last() is some(last) { count_residents(population[..population.size - 1], person) }
 }
 
-proof fn count_people(districts: [District], person: List<Language>) {
-  claim spoken_by(people_of(districts)).count_of(person)
-    == districts.sum(district => people_with(district.population, person))
+proof fn count_people(places: [Place], person: List<Language>) {
+  claim spoken_by(people_of(places)).count_of(person)
+    == places.sum(place => people_with(place.population, person))
 
-  if districts.last() is some(last) {
-    others = districts[..districts.size - 1]
+  if places.last() is some(last) {
+    others = places[..places.size - 1]
     count_people(others, person)
     count_residents(last.population, person)
   }
 }
 
-// Counts the ways to fill the seats that span districts, or else those that don't.
+// Counts the ways to fill the seats that span places, or else those that don't.
 spec fn seatings_by_span(
   people: [Person],
   seats: Int,
@@ -133,7 +133,7 @@ spec fn seatings_by_span(
   sort: Sort,
 ) -> Int {
   groups_of(people, seats, seated)
-    .count(group => spans_districts(group) == spanning and is_of(sort, spoken_by(group)))
+    .count(group => spans_places(group) == spanning and is_of(sort, spoken_by(group)))
 }
 
 proof fn spanning_or_inside(people: [Person], seats: Int, seated: [Person], sort: Sort) {
@@ -150,7 +150,7 @@ proof fn spanning_or_inside(people: [Person], seats: Int, seated: [Person], sort
   }
 }
 
-// Someone who's seated can't make a group of one district with people from elsewhere.
+// Someone who's seated can't make a group of one place with people from elsewhere.
 proof fn strangers_span(
   people: [Person],
   seats: Int,
@@ -159,7 +159,7 @@ proof fn strangers_span(
   sort: Sort,
 ) {
   require seated.has(member), every person in people { person.home != member.home }
-  require seats != 0 or spans_districts(seated)
+  require seats != 0 or spans_places(seated)
   claim seatings_by_span(people, seats, seated, false, sort) == 0
 
   if seats != 0 and people.last() is some(last) {
@@ -169,8 +169,8 @@ proof fn strangers_span(
   }
 }
 
-// A district's people add their own groups to those inside one district, and no others.
-proof fn one_more_district(
+// A place's people add their own groups to those inside one place, and no others.
+proof fn one_more_place(
   earlier: [Person],
   added: [Person],
   home: Int,
@@ -189,11 +189,11 @@ proof fn one_more_district(
 
   if seats == 0 {
     // The group is full, and all of it is from `home`.
-    prove not spans_districts(seated)
+    prove not spans_places(seated)
   } else if added.last() is some(last) {
     others = added[..added.size - 1]
-    one_more_district(earlier, others, home, seats, seated, sort)
-    one_more_district(earlier, others, home, seats - 1, seated + [last], sort)
+    one_more_place(earlier, others, home, seats, seated, sort)
+    one_more_place(earlier, others, home, seats - 1, seated + [last], sort)
     prove spoken_by(added) == spoken_by(others) + [last.languages]
     prove spoken_by(seated + [last]) == spoken_by(seated) + [last.languages]
   } else if seated.last() is some(member) {
@@ -201,42 +201,39 @@ proof fn one_more_district(
   }
 }
 
-proof fn inside_each(districts: [District], size: Int, sort: Sort) {
+proof fn inside_each(places: [Place], size: Int, sort: Sort) {
   require size > 0
-  claim seatings_by_span(people_of(districts), size, [], false, sort)
-    == districts.sum(district => seatings(residents(district.population), size, [], sort))
+  claim seatings_by_span(people_of(places), size, [], false, sort)
+    == places.sum(place => seatings(residents(place.population), size, [], sort))
 
-  if districts.last() is some(last) {
-    others = districts[..districts.size - 1]
+  if places.last() is some(last) {
+    others = places[..places.size - 1]
     added = residents(last.population).map(languages => Person { home: others.size, languages })
     inside_each(others, size, sort)
-    one_more_district(people_of(others), added, others.size, size, [], sort)
+    one_more_place(people_of(others), added, others.size, size, [], sort)
   }
 }
 
 proof fn listed_by_span(groups: [List<Person>], sort: Sort) {
-  claim number(groups.filter(group => spans_districts(group)).map(group => spoken_by(group)), sort)
-    == groups.count(group => spans_districts(group) == true and is_of(sort, spoken_by(group)))
-  claim number(
-    groups.filter(group => not spans_districts(group)).map(group => spoken_by(group)),
-    sort,
-  ) == groups.count(group => spans_districts(group) == false and is_of(sort, spoken_by(group)))
+  claim number(groups.filter(group => spans_places(group)).map(group => spoken_by(group)), sort)
+    == groups.count(group => spans_places(group) == true and is_of(sort, spoken_by(group)))
+  claim number(groups.filter(group => not spans_places(group)).map(group => spoken_by(group)), sort)
+    == groups.count(group => spans_places(group) == false and is_of(sort, spoken_by(group)))
 
   if groups.size > 0 { listed_by_span(groups[..groups.size - 1], sort) }
 }
 
-spec fn is_pool_of(pool: [Cohort], districts: [District]) -> Bool {
+spec fn is_pool_of(pool: [Cohort], places: [Place]) -> Bool {
   every languages: List<Language> {
-    people_with(pool, languages)
-      == districts.sum(district => people_with(district.population, languages))
+    people_with(pool, languages) == places.sum(place => people_with(place.population, languages))
   }
 }
 
-proof fn same_people(pool: [Cohort], districts: [District]) {
+proof fn same_people(pool: [Cohort], places: [Place]) {
   spec pooled = residents(pool)
-  spec listed = spoken_by(people_of(districts))
+  spec listed = spoken_by(people_of(places))
 
-  require is_pool_of(pool, districts)
+  require is_pool_of(pool, places)
 
   claim is_permutation(pooled, listed)
 
@@ -244,23 +241,23 @@ proof fn same_people(pool: [Cohort], districts: [District]) {
     pooled.count_of(cohort.languages) == listed.count_of(cohort.languages)
   } by {
     count_residents(pool, cohort.languages)
-    count_people(districts, cohort.languages)
+    count_people(places, cohort.languages)
   }
 
-  prove every person in people_of(districts) {
+  prove every person in people_of(places) {
     pooled.count_of(person.languages) == listed.count_of(person.languages)
   }
 }
 
-proof fn pool_splits(pool: [Cohort], districts: [District], size: Int, sort: Sort) {
-  require size >= 2, is_pool_of(pool, districts)
+proof fn pool_splits(pool: [Cohort], places: [Place], size: Int, sort: Sort) {
+  require size >= 2, is_pool_of(pool, places)
   claim seatings(residents(pool), size, [], sort)
-    == number(spanning_groups(districts, size), sort) + number(inside_groups(districts, size), sort)
+    == number(spanning_groups(places, size), sort) + number(inside_groups(places, size), sort)
 
-  same_people(pool, districts)
-  reorder(residents(pool), spoken_by(people_of(districts)), size, [], sort)
-  spanning_or_inside(people_of(districts), size, [], sort)
-  listed_by_span(groups_of(people_of(districts), size, []), sort)
+  same_people(pool, places)
+  reorder(residents(pool), spoken_by(people_of(places)), size, [], sort)
+  spanning_or_inside(people_of(places), size, [], sort)
+  listed_by_span(groups_of(people_of(places), size, []), sort)
 }
 
 // Says that the tally has this many groups of each sort.
@@ -286,67 +283,67 @@ proof fn by_sort(tally: Tally, groups: [Group], question: Question) {
   )
 }
 
-// If the groups inside one district are counted rightly, then either of the other counts gives the
+// If the groups inside one place are counted rightly, then either of the other counts gives the
 // third.
 proof fn tallies_split(
   pool: [Cohort],
-  districts: [District],
+  places: [Place],
   question: Question,
   all: Tally,
   spanning: Tally,
   inside: Tally,
 ) {
-  require is_pool_of(pool, districts), is_sum(all, spanning, inside)
-  require inside.counts(inside_groups(districts, question.size), question)
+  require is_pool_of(pool, places), is_sum(all, spanning, inside)
+  require inside.counts(inside_groups(places, question.size), question)
   claim all.counts(pooled_groups(pool, question.size), question)
-    == spanning.counts(spanning_groups(districts, question.size), question)
+    == spanning.counts(spanning_groups(places, question.size), question)
 
   by_sort(all, pooled_groups(pool, question.size), question)
-  by_sort(spanning, spanning_groups(districts, question.size), question)
-  by_sort(inside, inside_groups(districts, question.size), question)
-  pool_splits(pool, districts, question.size, :all)
-  pool_splits(pool, districts, question.size, :direct)
-  pool_splits(pool, districts, question.size, :interpreted)
+  by_sort(spanning, spanning_groups(places, question.size), question)
+  by_sort(inside, inside_groups(places, question.size), question)
+  pool_splits(pool, places, question.size, :all)
+  pool_splits(pool, places, question.size, :direct)
+  pool_splits(pool, places, question.size, :interpreted)
 }
 
-proof fn inside_grows(districts: [District], added: District, size: Int, sort: Sort) {
+proof fn inside_grows(places: [Place], added: Place, size: Int, sort: Sort) {
   require size > 0
-  claim number(inside_groups(districts + [added], size), sort)
-    == number(inside_groups(districts, size), sort)
+  claim number(inside_groups(places + [added], size), sort)
+    == number(inside_groups(places, size), sort)
       + number(pooled_groups(added.population, size), sort)
 
-  inside_each(districts, size, sort)
-  inside_each(districts + [added], size, sort)
-  listed_by_span(groups_of(people_of(districts), size, []), sort)
-  listed_by_span(groups_of(people_of(districts + [added]), size, []), sort)
+  inside_each(places, size, sort)
+  inside_each(places + [added], size, sort)
+  listed_by_span(groups_of(people_of(places), size, []), sort)
+  listed_by_span(groups_of(people_of(places + [added]), size, []), sort)
 }
 
 proof fn tallies_grow(
-  districts: [District],
-  added: District,
+  places: [Place],
+  added: Place,
   question: Question,
   before: Tally,
   own: Tally,
   after: Tally,
 ) {
-  require before.counts(inside_groups(districts, question.size), question)
+  require before.counts(inside_groups(places, question.size), question)
   require own.counts(pooled_groups(added.population, question.size), question)
   require is_sum(after, before, own)
-  claim after.counts(inside_groups(districts + [added], question.size), question)
+  claim after.counts(inside_groups(places + [added], question.size), question)
 
-  by_sort(before, inside_groups(districts, question.size), question)
+  by_sort(before, inside_groups(places, question.size), question)
   by_sort(own, pooled_groups(added.population, question.size), question)
-  by_sort(after, inside_groups(districts + [added], question.size), question)
-  inside_grows(districts, added, question.size, :all)
-  inside_grows(districts, added, question.size, :direct)
-  inside_grows(districts, added, question.size, :interpreted)
+  by_sort(after, inside_groups(places + [added], question.size), question)
+  inside_grows(places, added, question.size, :all)
+  inside_grows(places, added, question.size, :direct)
+  inside_grows(places, added, question.size, :interpreted)
 }
 
-// The same as `tallies_split`, for two districts whose own groups are counted rightly.
+// The same as `tallies_split`, for two places whose own groups are counted rightly.
 proof fn two_tallies_split(
   pool: [Cohort],
-  a: District,
-  b: District,
+  a: Place,
+  b: Place,
   question: Question,
   in_a: Tally,
   in_b: Tally,
@@ -365,10 +362,10 @@ proof fn two_tallies_split(
   tallies_split(pool, [a, b], question, all, spanning, inside)
 }
 
-// If one of two districts has nobody, the other is their pool, and has all its groups.
+// If one of two places has nobody, the other is their pool, and has all its groups.
 proof fn nothing_spans(
-  a: District,
-  b: District,
+  a: Place,
+  b: Place,
   question: Question,
   in_a: Tally,
   in_b: Tally,
@@ -390,47 +387,47 @@ spec fn people_without(population: [Cohort], languages: [Language]) -> Int {
   population.sum(cohort => cohort.people) - people_with(population, languages)
 }
 
-// Districts have at least the people of any two of them, both with a combination and without it.
-proof fn at_least_two(districts: [District], first: Int, second: Int, languages: List<Language>) {
+// Places have at least the people of any two of them, both with a combination and without it.
+proof fn at_least_two(places: [Place], first: Int, second: Int, languages: List<Language>) {
   require 0 <= first < second
-  claim districts.sum(district => people_with(district.population, languages))
-    >= (if districts.get(first) is some(a) { people_with(a.population, languages) } else { 0 })
-      + (if districts.get(second) is some(b) { people_with(b.population, languages) } else { 0 })
-  claim districts.sum(district => district.population.sum(cohort => cohort.people))
-      - districts.sum(district => people_with(district.population, languages))
-    >= (if districts.get(first) is some(a) { people_without(a.population, languages) } else { 0 })
-      + (if districts.get(second) is some(b) { people_without(b.population, languages) } else { 0 })
+  claim places.sum(place => people_with(place.population, languages))
+    >= (if places.get(first) is some(a) { people_with(a.population, languages) } else { 0 })
+      + (if places.get(second) is some(b) { people_with(b.population, languages) } else { 0 })
+  claim places.sum(place => place.population.sum(cohort => cohort.people))
+      - places.sum(place => people_with(place.population, languages))
+    >= (if places.get(first) is some(a) { people_without(a.population, languages) } else { 0 })
+      + (if places.get(second) is some(b) { people_without(b.population, languages) } else { 0 })
 
-  if districts.last() is some(last) {
-    at_least_two(districts[..districts.size - 1], first, second, languages)
+  if places.last() is some(last) {
+    at_least_two(places[..places.size - 1], first, second, languages)
   }
 }
 
-proof fn two_have_everyone(pool: [Cohort], districts: [District], first: Int, second: Int) {
-  require 0 <= first < second < districts.size, is_pool_of(pool, districts)
-  require districts.sum(district => district.population.sum(cohort => cohort.people))
-    == districts[first].population.sum(cohort => cohort.people)
-      + districts[second].population.sum(cohort => cohort.people)
-  claim is_pool_of(pool, [districts[first], districts[second]])
+proof fn two_have_everyone(pool: [Cohort], places: [Place], first: Int, second: Int) {
+  require 0 <= first < second < places.size, is_pool_of(pool, places)
+  require places.sum(place => place.population.sum(cohort => cohort.people))
+    == places[first].population.sum(cohort => cohort.people)
+      + places[second].population.sum(cohort => cohort.people)
+  claim is_pool_of(pool, [places[first], places[second]])
 
   prove every languages: List<Language> {
     people_with(pool, languages)
-      == people_with(districts[first].population, languages)
-        + people_with(districts[second].population, languages)
+      == people_with(places[first].population, languages)
+        + people_with(places[second].population, languages)
   } by {
-    at_least_two(districts, first, second, languages)
+    at_least_two(places, first, second, languages)
   }
 }
 
 // Taking groups away never leaves a chance below 0 or above 1.
-pub proof fn all_are_possible(found: Breakdown, districts: [District], question: Question) {
-  require every pair in found.pairs { is_right(pair, districts, question) }
-  require found.spanning.counts(spanning_groups(districts, question.size), question)
-  require found.inside.counts(inside_groups(districts, question.size), question)
+pub proof fn all_are_possible(found: Breakdown, places: [Place], question: Question) {
+  require every pair in found.pairs { is_right(pair, places, question) }
+  require found.spanning.counts(spanning_groups(places, question.size), question)
+  require found.inside.counts(inside_groups(places, question.size), question)
   require is_sum(found.all, found.spanning, found.inside)
   claim every pair in found.pairs { pair.tally.is_possible() }
   claim found.spanning.is_possible() and found.inside.is_possible() and found.all.is_possible()
 
   // Each is the right tally of some list of groups. The prover finds the other cases by itself.
-  talk.right_is_possible(found.spanning, spanning_groups(districts, question.size), question)
+  talk.right_is_possible(found.spanning, spanning_groups(places, question.size), question)
 }

@@ -66,7 +66,7 @@ proof fn cohorts_are_rows(rows: [Row], names: [Text], ids: Map<Text, Language>, 
 }
 
 // The district has the first row's name, and the people of all these rows.
-spec fn is_made_of(district: District, rows: [Row], names: [Text]) -> Bool {
+spec fn is_made_of(district: Place, rows: [Row], names: [Text]) -> Bool {
   rows.size > 0
     and district.name == rows[0].district
     and district.population.sum(cohort => cohort.people) == rows.sum(row => row.people)
@@ -79,7 +79,7 @@ proof fn groups_are_districts(
   rows: [Row],
   groups: Map<Text, List<Row>>,
   names: [Text],
-  districts: [District],
+  districts: [Place],
 ) {
   spec entries = groups.entry_list()
 

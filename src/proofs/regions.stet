@@ -2,7 +2,7 @@
 part of regions
 
 // The positions of those of the first `count` districts that are in the region at `at`.
-spec fn positions_in(regions: Regions, at: Int, districts: [District], count: Int) -> [Int] {
+spec fn positions_in(regions: Regions, at: Int, districts: [Place], count: Int) -> [Int] {
   claim every member in result {
     0 <= member < count and member < districts.size and regions.is_in(districts[member].name, at)
   }
@@ -16,7 +16,7 @@ spec fn positions_in(regions: Regions, at: Int, districts: [District], count: In
     + if regions.is_in(last.name, at) { [count - 1] } else { [] }
 }
 
-spec fn has_its_people(regions: Regions, region: District, districts: [District]) -> Bool {
+spec fn has_its_people(regions: Regions, region: Place, districts: [Place]) -> Bool {
   every languages: List<Language> {
     people_with(region.population, languages) == people_in(
       districts.filter(district => regions.puts(district.name, region.name)),
@@ -26,7 +26,7 @@ spec fn has_its_people(regions: Regions, region: District, districts: [District]
 }
 
 // The district is in one of the first `count` regions, and that one is listed.
-spec fn is_in_first(regions: Regions, count: Int, listed: [Bool], district: District) -> Bool {
+spec fn is_in_first(regions: Regions, count: Int, listed: [Bool], district: Place) -> Bool {
   any at in 0..count { listed.get(at) == true and regions.is_in(district.name, at) }
 }
 
@@ -34,19 +34,19 @@ spec fn people_before(
   regions: Regions,
   count: Int,
   listed: [Bool],
-  districts: [District],
+  districts: [Place],
   languages: [Language],
 ) -> Int {
   people_in(districts.filter(district => is_in_first(regions, count, listed, district)), languages)
 }
 
 // The people of the region at this position.
-spec fn people_at(regions: Regions, at: Int, districts: [District], languages: [Language]) -> Int {
+spec fn people_at(regions: Regions, at: Int, districts: [Place], languages: [Language]) -> Int {
   people_in(districts.filter(district => regions.is_in(district.name, at)), languages)
 }
 
 // The people of the districts at these positions.
-spec fn people_among(members: [Int], districts: [District], languages: [Language]) -> Int {
+spec fn people_among(members: [Int], districts: [Place], languages: [Language]) -> Int {
   members.sum(member => if districts.get(member) is some(district) {
     people_with(district.population, languages)
   } else {
@@ -57,7 +57,7 @@ spec fn people_among(members: [Int], districts: [District], languages: [Language
 proof fn members_are_districts(
   regions: Regions,
   at: Int,
-  districts: [District],
+  districts: [Place],
   count: Int,
   languages: List<Language>,
 ) {
@@ -76,7 +76,7 @@ proof fn one_more_region(
   at: Int,
   wanted: [Text],
   listed: [Bool],
-  districts: [District],
+  districts: [Place],
   languages: List<Language>,
 ) {
   require 0 <= at < listed.size, listed.size == regions.names.size
@@ -111,10 +111,10 @@ proof fn one_more_region(
 proof fn pooled_members(
   regions: Regions,
   at: Size,
-  districts: [District],
+  districts: [Place],
   members: [Size],
   populations: [List<Cohort>],
-  region: District,
+  region: Place,
 ) {
   require at < regions.names.size, region.name == regions.names[at]
   require every district in districts {
@@ -150,7 +150,7 @@ proof fn pooled_members(
 proof fn populations_are_members(
   members: [Size],
   populations: [List<Cohort>],
-  districts: [District],
+  districts: [Place],
   languages: List<Language>,
 ) {
   require populations.size == members.size
@@ -168,7 +168,7 @@ proof fn populations_are_members(
 }
 
 // Picking the listed regions by position is the same as picking them by name.
-proof fn all_listed_cover(regions: Regions, wanted: [Text], listed: [Bool], districts: [District]) {
+proof fn all_listed_cover(regions: Regions, wanted: [Text], listed: [Bool], districts: [Place]) {
   require listed.size == regions.names.size
   require every at, name in regions.names { listed[at] == is_listed(name, wanted) }
   claim every languages: List<Language> {
