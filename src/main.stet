@@ -2,10 +2,11 @@ import cli
 import io
 import system
 import ./census
+import ./missing { MissingDistrict, missing_districts }
 import ./naming { mentions }
 import ./place { Place, are_different, people_in }
 import ./population { Language }
-import ./regions { MissingDistrict }
+import ./regions
 import ./report { Level }
 import ./talk { Question }
 
@@ -137,7 +138,7 @@ fn to_warn_of(
   whole: census.Census,
   options: Options,
 ) -> List<MissingDistrict> {
-  if options.overlap { known.missing_districts(used, whole.districts) } else { [] }
+  if options.overlap { missing_districts(known, used, whole.districts) } else { [] }
 }
 
 fn run(options: Options) -> Text {

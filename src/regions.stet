@@ -7,9 +7,14 @@ import ./place { Place, are_different, people_in }
 import ./population { Cohort, Language, headcount, people_with }
 import ./sheet
 
-// `names` has each region's first spelling, in the order of the file. `by_district` takes a
-// district's `name_key` to its regions' positions there.
-pub type Regions { rows: List<Row>, names: List<Text>, by_district: Map<Text, Set<Size>> }
+// `rows` is the file as it was written, since a warning needs a row's line, order and spelling. The
+// rest is an index of those rows. `names` has each region's first spelling, in the order of the
+// file, and `by_district` takes a district's `name_key` to its regions' positions there.
+pub type Regions {
+  pub readonly rows: List<Row>,
+  pub readonly names: List<Text>,
+  by_district: Map<Text, Set<Size>>,
+}
   claim has_no_repeats(@names)
   claim every _, homes in @by_district {
     every at in homes { at < @names.size }
@@ -45,11 +50,11 @@ InvalidRegions is Shown {
 }
 
 // One row of the file, with its names as they were written.
-data Row { line: Int, district: Text, region: Text }
+pub data Row { line: Int, district: Text, region: Text }
 
 // The file has to give a region for each of the census's districts, and may list others too.
 // A district can have several only if regions may overlap.
-pub fn parse(bytes: [u8], districts: [Place], may_overlap: Bool = false) -> Regions {
+pub fn parse(bytes: [u8], districts: [Place], may_overlap: Bool) -> Regions {
   claim if succeeds {
     every district in districts { result.covers(district.name, []) }
   }
@@ -211,91 +216,6 @@ pub fn Regions.district_names(self, wanted: [Text], districts: [Place]) -> List<
   }
 
   found
-}
-
-// A row that puts a district in a region, though the census lacks that district.
-pub data MissingDistrict { line: Int, district: Text, region: Text }
-
-MissingDistrict is Shown {
-  fn text(self) -> Text {
-    "regions file, line {@line}: the census has no district called \"{@district}\", so"
-      + " \"{@region}\" is counted without it"
-  }
-}
-
-spec fn MissingDistrict.is_about(self, row: Row) -> Bool {
-  same_name(@district, row.district) and same_name(@region, row.region)
-}
-
-// Says that the row puts a district that isn't among these in a region that's used.
-spec fn is_missing(row: Row, used: [Text], districts: [Place]) -> Bool {
-  mentions(used, row.region)
-    and every district in districts { not same_name(district.name, row.district) }
-}
-
-// Returns the first row for each district that one of these regions lacks, in the file's order.
-pub fn Regions.missing_districts(self, used: [Text], districts: [Place]) -> List<MissingDistrict> {
-  // No region that's used lacks a district in silence.
-  claim every row in @rows {
-    if is_missing(row, used, districts) {
-      any found in result { found.is_about(row) }
-    }
-  }
-
-  // There are no false alarms, and no two for the same district and region.
-  claim every found in result {
-    any row in @rows {
-      row.line == found.line and found.is_about(row) and is_missing(row, used, districts)
-    }
-  }
-
-  claim result.all_distinct(found => (name_key(found.district), name_key(found.region)))
-
-  if used.is_empty() { return [] }
-
-  known = Set.of(districts.map(district => name_key(district.name)))
-  spellings = Map.of(@names, name => (name_key(name), name))
-  wanted = Set.of(used.map(name => name_key(name)))
-  var missing = List<MissingDistrict>(), seen = Set<(Text, Text)>()
-  for done, row in @rows {
-    invariant every earlier in @rows[..done] {
-      if is_missing(earlier, used, districts) {
-        seen.has((name_key(earlier.district), name_key(earlier.region)))
-      }
-    }
-
-    invariant every key in seen {
-      any found in missing { key == (name_key(found.district), name_key(found.region)) }
-    }
-
-    invariant every found in missing {
-      seen.has((name_key(found.district), name_key(found.region)))
-    }
-
-    invariant every found in missing {
-      any earlier in @rows {
-        earlier.line == found.line
-          and found.is_about(earlier)
-          and is_missing(earlier, used, districts)
-      }
-    }
-
-    invariant missing.all_distinct(found => (name_key(found.district), name_key(found.region)))
-
-    region = name_key(row.region)
-    if not wanted.has(region) { continue }
-
-    district = name_key(row.district)
-    if not known.has(district) and seen.add((district, region)) {
-      missing.push(MissingDistrict {
-        line: row.line,
-        district: row.district,
-        region: spellings[region],
-      })
-    }
-  }
-
-  missing
 }
 
 // Says that a table lists the region, which it does if it's wanted or if none is named.

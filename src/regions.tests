@@ -8,7 +8,7 @@ fn districts(names: [Text]) -> List<Place> { names.map(name => Place { name, pop
 
 // Returns the message for a regions file that's refused, given a census of Port and Cape.
 fn refusal(text: [u8]) -> Text {
-  _ = parse(text, districts(["Port", "Cape"])) catch e { return "{e}" }
+  _ = parse(text, districts(["Port", "Cape"]), may_overlap: false) catch e { return "{e}" }
   "accepted"
 }
 
@@ -20,6 +20,7 @@ test "a spreadsheet's export is read by its headings, and names match as in a ce
     "\u{feff} REGION,code,District\r\n Léman ,1,GENE\u{300}VE\r\n\r\n"
       + "Hills,2,ridge\r\nLE\u{301}MAN,3,Ca\u{200b}pe\r\nHILLS,4,Ridge\r\n",
     known,
+    may_overlap: false,
   )
   expect regions.names == ["Léman", "Hills"]
   expect regions.district_names(["léman"], known) == ["Genève", "Cape"]
@@ -29,7 +30,7 @@ test "a spreadsheet's export is read by its headings, and names match as in a ce
 test "characters that can't be seen don't make another district or region" {
   mark = each("\u{200b}", "\u{0}", "\u{1f}", "\u{7f}", "\u{9f}")
   known = districts(["Port", "Cape"])
-  regions = parse(header + "Po{mark}rt,Coast{mark}\nCape,Coast\n", known)
+  regions = parse(header + "Po{mark}rt,Coast{mark}\nCape,Coast\n", known, may_overlap: false)
   expect regions.names == ["Coast{mark}"]
   expect regions.district_names(["{mark}Coast"], known) == ["Port", "Cape"]
   expect refusal(header + "Port,{mark}\n") == "regions file, line 2: the region is blank"
@@ -91,7 +92,7 @@ test "each of the census's districts needs a region" {
 
 test "a region with none of the census's districts is unknown, and so is a district's name" {
   known = districts(["Port"])
-  regions = parse(header + "Nowhere,Far\nPort,Coast\n", known)
+  regions = parse(header + "Nowhere,Far\nPort,Coast\n", known, may_overlap: false)
   name = each("Far", "Port", "")
   expect regions.district_names(["Coast", name], known) fails UnknownRegion { .. }
 }
@@ -143,7 +144,7 @@ test "the regions file's other rules hold with --overlap" with scenarios {
 
 test "the regions that are wanted are pooled in the file's order, or all that have a district" {
   known = districts(["Port", "Cape"])
-  regions = parse(header + "Nowhere,Far\nCape,South\nPort,North\n", known)
+  regions = parse(header + "Nowhere,Far\nCape,South\nPort,North\n", known, may_overlap: false)
   expect regions.pool([], known) == districts(["South", "North"])
   expect regions.pool(["north", "South", "NORTH"], known) == districts(["South", "North"])
   expect regions.pool(["north"], known) == districts(["North"])
