@@ -5,6 +5,7 @@ import ./census
 import ./missing { MissingDistrict, missing_districts }
 import ./naming { mentions }
 import ./place { Place, are_different, people_in }
+import ./pooling
 import ./population { Language }
 import ./regions
 import ./report { Level }
@@ -112,21 +113,24 @@ fn select(whole: census.Census, options: Options) -> Selection {
   }
 
   // Someone in two regions would be paired with themselves across the line between them.
-  if options.command is :between(_, _, _) { known.check_apart(options.regions, whole.districts) }
+  if options.command is :between(_, _, _) {
+    pooling.check_apart(known, options.regions, whole.districts)
+  }
 
   // Without -d, the districts selected are just those of the regions listed.
   prove if options.districts.is_empty() { names.is_empty() == options.regions.is_empty() }
   prove if options.districts.is_empty() {
-    districts == whole.districts.filter(district => known.covers(district.name, options.regions))
+    districts
+      == whole.districts.filter(district => pooling.covers(known, district.name, options.regions))
   } by {
     filter_same(
       whole.districts,
       district => names.is_empty() or mentions(names, district.name),
-      district => known.covers(district.name, options.regions),
+      district => pooling.covers(known, district.name, options.regions),
     )
   }
 
-  listed = known.pool(options.regions, whole.districts)
+  listed = pooling.pool(known, options.regions, whole.districts)
   missing = to_warn_of(known, listed.map(region => region.name), whole, options)
   Selection { districts, regions: listed, missing }
 }

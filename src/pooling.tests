@@ -16,6 +16,16 @@ fn shared_district(district: Str, first: Str, second: Str) -> CommandResult {
 
 // A region's people
 
+test "the regions that are wanted are pooled in the file's order, or all that have a district" {
+  in_census = regions.districts(["Port", "Cape"])
+  text = "district,region\nNowhere,Far\nCape,South\nPort,North\n"
+  known = regions.parse(text, in_census, may_overlap: false)
+  expect pool(known, [], in_census) == regions.districts(["South", "North"])
+  expect pool(known, ["north", "South", "NORTH"], in_census)
+    == regions.districts(["South", "North"])
+  expect pool(known, ["north"], in_census) == regions.districts(["North"])
+}
+
 test "compare --by-region pools each region's people" with scenarios {
   with_files([("c.csv", coast_and_hills), ("r.csv", three_regions)], () => {
     expect run_command("compare c.csv --regions r.csv --by-region -g 3") == printed("""

@@ -1,10 +1,7 @@
 // Reads which regions each district is in, from CSV with the columns district and region.
-part proofs/regions
-
 import unicode
 import ./naming { has_no_repeats, is_blank, mentions, name_key, same_name }
 import ./place { Place, are_different, people_in }
-import ./population { Cohort, Language, headcount, people_with }
 import ./sheet
 
 // `rows` is the file as it was written, since a warning needs a row's line, order and spelling. The
@@ -26,7 +23,7 @@ pub spec fn Regions.puts(self, district: Text, region: Text) -> Bool {
 }
 
 // Says that the district is in the region at this position.
-spec fn Regions.is_in(self, district: Text, at: Int) -> Bool {
+pub spec fn Regions.is_in(self, district: Text, at: Int) -> Bool {
   @by_district.get(name_key(district)) is some(homes) and homes.has(at)
 }
 
@@ -56,7 +53,9 @@ pub data Row { line: Int, district: Text, region: Text }
 // A district can have several only if regions may overlap.
 pub fn parse(bytes: [u8], districts: [Place], may_overlap: Bool) -> Regions {
   claim if succeeds {
-    every district in districts { result.covers(district.name, []) }
+    every district in districts {
+      any region in result.names { result.puts(district.name, region) }
+    }
   }
 
   rows = parse_rows(bytes) catch sheet.InvalidSheet(invalid) {
@@ -154,7 +153,7 @@ fn tabulate(rows: [Row], may_overlap: Bool) -> Regions {
 }
 
 // Returns the positions of the district's regions.
-fn Regions.homes(self, district: Text) -> List<Size> {
+pub fn Regions.homes(self, district: Text) -> List<Size> {
   claim name_key(district) returns _
   claim result.all_distinct(at => at)
   claim every at in result { at < @names.size and @is_in(district, at) }
@@ -218,156 +217,23 @@ pub fn Regions.district_names(self, wanted: [Text], districts: [Place]) -> List<
   found
 }
 
-// Says that a table lists the region, which it does if it's wanted or if none is named.
-pub spec fn is_listed(region: Text, wanted: [Text]) -> Bool {
-  wanted.is_empty() or any name in wanted { same_name(name, region) }
-}
-
-// Says that the district is in a region that's listed.
-pub spec fn Regions.covers(self, district: Text, wanted: [Text]) -> Bool {
-  any region in @names { is_listed(region, wanted) and @puts(district, region) }
-}
-
-// Returns the wanted regions, or all of them if none is, in the order of the file. Each has the
-// people of all its districts pooled, and one with no districts is left out.
-pub fn Regions.pool(self, wanted: [Text], districts: [Place]) -> List<Place> {
-  // A district that was pooled with itself would have its people paired with themselves.
-  proved require are_different(districts)
-  claim are_different(result)
-  claim every region in @names {
-    if is_listed(region, wanted) and any district in districts { @puts(district.name, region) } {
-      any listed in result { listed.name == region }
-    }
+// The positions of those of the first `count` districts that are in the region at `at`.
+pub spec fn positions_in(regions: Regions, at: Int, districts: [Place], count: Int) -> [Int] {
+  claim every member in result {
+    0 <= member < count and member < districts.size and regions.is_in(districts[member].name, at)
   }
 
-  claim every region in result {
-    is_listed(region.name, wanted)
-      and any district in districts { @puts(district.name, region.name) }
+  claim every member, district in districts {
+    if member < count <= districts.size and regions.is_in(district.name, at) { result.has(member) }
   }
 
-  claim every region in result {
-    every languages: List<Language> {
-      people_with(region.population, languages)
-        == people_in(districts.filter(district => @puts(district.name, region.name)), languages)
-    }
-  }
-
-  // Between them, regions that are apart lose nobody and count nobody twice.
-  claim if @are_apart(wanted, districts) {
-    every languages: List<Language> {
-      people_in(result, languages)
-        == people_in(districts.filter(district => @covers(district.name, wanted)), languages)
-    }
-  }
-
-  listed = @listed(wanted)
-  members = @members(districts)
-  var pooled = List<Place>()
-  for at, name in @names {
-    invariant are_different(pooled)
-    invariant every region in pooled {
-      any earlier in @names[..at] { region.name == earlier }
-    }
-
-    invariant every region in @names[..at] {
-      if is_listed(region, wanted) and any district in districts { @puts(district.name, region) } {
-        any found in pooled { found.name == region }
-      }
-    }
-
-    invariant every region in pooled {
-      is_listed(region.name, wanted)
-        and any district in districts { @puts(district.name, region.name) }
-    }
-
-    invariant every region in pooled { has_its_people(self, region, districts) }
-    invariant if @are_apart(wanted, districts) {
-      every languages: List<Language> {
-        people_in(pooled, languages) == people_before(self, at, listed, districts, languages)
-      }
-    }
-
-    prove every district in districts { @puts(district.name, name) == @is_in(district.name, at) }
-    prove every languages: List<Language> {
-      if @are_apart(wanted, districts) {
-        people_before(self, at + 1, listed, districts, languages)
-          == people_before(self, at, listed, districts, languages)
-            + if listed[at] { people_at(self, at, districts, languages) } else { 0 }
-      }
-    } by {
-      one_more_region(self, at, wanted, listed, districts, languages)
-    }
-
-    prove every languages: List<Language> {
-      people_at(self, at, districts, languages) == people_among(members[at], districts, languages)
-    } by {
-      members_are_districts(self, at, districts, districts.size, languages)
-    }
-
-    if not listed[at] or members[at].is_empty() { continue }
-
-    populations = members[at].map(member => districts[member].population)
-    region = Place { name, population: population.pooled(populations) }
-    prove @puts(districts[members[at][0]].name, name)
-    proof pooled_members(self, at, districts, members[at], populations, region)
-    pooled.push(region)
-  }
-
-  proof all_listed_cover(self, wanted, listed, districts)
-  pooled
-}
-
-// Says that nobody is in two of the regions that are listed.
-pub spec fn Regions.are_apart(self, wanted: [Text], districts: [Place]) -> Bool {
-  every district in districts {
-    every a in @names {
-      every b in @names {
-        if is_listed(a, wanted)
-            and @puts(district.name, a)
-            and is_listed(b, wanted)
-            and @puts(district.name, b) {
-          same_name(a, b) or district.population.sum(cohort => cohort.people) == 0
-        }
-      }
-    }
-  }
-}
-
-pub data SharedDistrict { district: Text, first: Text, second: Text }
-
-SharedDistrict is Shown {
-  fn text(self) -> Text {
-    "between needs regions with no people in common, but \"{@district}\" is in both \"{@first}\""
-      + " and \"{@second}\", so use -r to pick regions that don't overlap"
-  }
-}
-
-// Fails if anybody is in two of the regions that `pool` returns.
-pub fn Regions.check_apart(self, wanted: [Text], districts: [Place]) {
-  claim succeeds == @are_apart(wanted, districts)
-
-  listed = @listed(wanted)
-  for done, district in districts {
-    invariant @are_apart(wanted, districts[..done])
-
-    homes = @homes(district.name).filter(at => listed[at]).sorted()
-    if homes is [first, second, ..] and headcount(district.population) > 0 {
-      fail SharedDistrict { district: district.name, first: @names[first], second: @names[second] }
-    }
-  }
-}
-
-// Returns whether each region is listed, by its position.
-fn Regions.listed(self, wanted: [Text]) -> List<Bool> {
-  claim result.size == @names.size
-  claim every at, name in @names { result[at] == is_listed(name, wanted) }
-
-  keys = Set.of(wanted.map(name => name_key(name)))
-  @names.map(name => wanted.is_empty() or keys.has(name_key(name)))
+  last = districts.get(count - 1) else return []
+  positions_in(regions, at, districts, count - 1)
+    + if regions.is_in(last.name, at) { [count - 1] } else { [] }
 }
 
 // Returns the positions of each region's districts, by the region's position.
-fn Regions.members(self, districts: [Place]) -> List<List<Size>> {
+pub fn Regions.members(self, districts: [Place]) -> List<List<Size>> {
   claim result.size == @names.size
   claim every at, found in result { found == positions_in(self, at, districts, districts.size) }
 

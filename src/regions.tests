@@ -4,7 +4,7 @@ import ./samples { coast_and_hills, three_regions, valley, with_metro }
 
 const header = "district,region\n"
 
-fn districts(names: [Text]) -> List<Place> { names.map(name => Place { name, population: [] }) }
+pub fn districts(names: [Text]) -> List<Place> { names.map(name => Place { name, population: [] }) }
 
 // Returns the message for a regions file that's refused, given a census of Port and Cape.
 fn refusal(text: [u8]) -> Text {
@@ -140,12 +140,4 @@ test "the regions file's other rules hold with --overlap" with scenarios {
       input: input + "Southgate,Metro\nNowhere,Metro\nNowhere,Far",
     ) == refused(1, "there's no region called \"Far\" among the census's districts")
   })
-}
-
-test "the regions that are wanted are pooled in the file's order, or all that have a district" {
-  known = districts(["Port", "Cape"])
-  regions = parse(header + "Nowhere,Far\nCape,South\nPort,North\n", known, may_overlap: false)
-  expect regions.pool([], known) == districts(["South", "North"])
-  expect regions.pool(["north", "South", "NORTH"], known) == districts(["South", "North"])
-  expect regions.pool(["north"], known) == districts(["North"])
 }

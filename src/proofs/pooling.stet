@@ -1,20 +1,5 @@
 // Why each region has just its districts' people, and regions that are apart have each person once.
-part of regions
-
-// The positions of those of the first `count` districts that are in the region at `at`.
-spec fn positions_in(regions: Regions, at: Int, districts: [Place], count: Int) -> [Int] {
-  claim every member in result {
-    0 <= member < count and member < districts.size and regions.is_in(districts[member].name, at)
-  }
-
-  claim every member, district in districts {
-    if member < count <= districts.size and regions.is_in(district.name, at) { result.has(member) }
-  }
-
-  last = districts.get(count - 1) else return []
-  positions_in(regions, at, districts, count - 1)
-    + if regions.is_in(last.name, at) { [count - 1] } else { [] }
-}
+part of pooling
 
 spec fn has_its_people(regions: Regions, region: Place, districts: [Place]) -> Bool {
   every languages: List<Language> {
@@ -81,7 +66,7 @@ proof fn one_more_region(
 ) {
   require 0 <= at < listed.size, listed.size == regions.names.size
   require every position, name in regions.names { listed[position] == is_listed(name, wanted) }
-  require regions.are_apart(wanted, districts)
+  require are_apart(regions, wanted, districts)
   claim people_before(regions, at + 1, listed, districts, languages)
     == people_before(regions, at, listed, districts, languages)
       + if listed[at] { people_at(regions, at, districts, languages) } else { 0 }
@@ -173,12 +158,12 @@ proof fn all_listed_cover(regions: Regions, wanted: [Text], listed: [Bool], dist
   require every at, name in regions.names { listed[at] == is_listed(name, wanted) }
   claim every languages: List<Language> {
     people_before(regions, regions.names.size, listed, districts, languages)
-      == people_in(districts.filter(district => regions.covers(district.name, wanted)), languages)
+      == people_in(districts.filter(district => covers(regions, district.name, wanted)), languages)
   }
 
   filter_same(
     districts,
-    district => regions.covers(district.name, wanted),
+    district => covers(regions, district.name, wanted),
     district => is_in_first(regions, regions.names.size, listed, district),
   )
 }
