@@ -112,25 +112,24 @@ fn select(whole: census.Census, options: Options) -> Selection {
     return Selection { districts, missing: to_warn_of(known, options.regions, whole, options) }
   }
 
+  wanted = if options.regions.is_empty() { known.names } else { options.regions }
+
   // Someone in two regions would be paired with themselves across the line between them.
-  if options.command is :between(_, _, _) {
-    pooling.check_apart(known, options.regions, whole.districts)
-  }
+  if options.command is :between(_, _, _) { pooling.check_apart(known, wanted, whole.districts) }
 
   // Without -d, the districts selected are just those of the regions listed.
   prove if options.districts.is_empty() { names.is_empty() == options.regions.is_empty() }
   prove if options.districts.is_empty() {
-    districts
-      == whole.districts.filter(district => pooling.covers(known, district.name, options.regions))
+    districts == whole.districts.filter(district => known.covers(district.name, wanted))
   } by {
     filter_same(
       whole.districts,
       district => names.is_empty() or mentions(names, district.name),
-      district => pooling.covers(known, district.name, options.regions),
+      district => known.covers(district.name, wanted),
     )
   }
 
-  listed = pooling.pool(known, options.regions, whole.districts)
+  listed = pooling.pool(known, wanted, whole.districts)
   missing = to_warn_of(known, listed.map(region => region.name), whole, options)
   Selection { districts, regions: listed, missing }
 }

@@ -1,36 +1,26 @@
 // Pools each region's districts, and checks whether regions have people in common.
 part proofs/pooling
 
-import ./naming { name_key, same_name }
+import ./naming { mentions, name_key, same_name }
 import ./place { Place, are_different, people_in }
 import ./population { Cohort, Language, headcount, people_with }
 import ./regions { Regions, positions_in }
 
-// Says that a table lists the region, which it does if it's wanted or if none is named.
-pub spec fn is_listed(region: Text, wanted: [Text]) -> Bool {
-  wanted.is_empty() or any name in wanted { same_name(name, region) }
-}
-
-// Says that the district is in a region that's listed.
-pub spec fn covers(known: Regions, district: Text, wanted: [Text]) -> Bool {
-  any region in known.names { is_listed(region, wanted) and known.puts(district, region) }
-}
-
-// Returns the wanted regions, or all of them if none is, in the order of the file. Each has the
-// people of all its districts pooled, and one with no districts is left out.
+// Returns the wanted regions, in the order of the file. Each has the people of all its districts
+// pooled, and one with no districts is left out.
 pub fn pool(known: Regions, wanted: [Text], districts: [Place]) -> List<Place> {
   // A district that was pooled with itself would have its people paired with themselves.
   proved require are_different(districts)
   claim are_different(result)
   claim every region in known.names {
-    if is_listed(region, wanted)
+    if mentions(wanted, region)
         and any district in districts { known.puts(district.name, region) } {
       any listed in result { listed.name == region }
     }
   }
 
   claim every region in result {
-    is_listed(region.name, wanted)
+    mentions(wanted, region.name)
       and any district in districts { known.puts(district.name, region.name) }
   }
 
@@ -47,11 +37,11 @@ pub fn pool(known: Regions, wanted: [Text], districts: [Place]) -> List<Place> {
   claim if are_apart(known, wanted, districts) {
     every languages: List<Language> {
       people_in(result, languages)
-        == people_in(districts.filter(district => covers(known, district.name, wanted)), languages)
+        == people_in(districts.filter(district => known.covers(district.name, wanted)), languages)
     }
   }
 
-  listed = which_listed(known, wanted)
+  listed = which_wanted(known, wanted)
   members = known.members(districts)
   var pooled = List<Place>()
   for at, name in known.names {
@@ -61,14 +51,14 @@ pub fn pool(known: Regions, wanted: [Text], districts: [Place]) -> List<Place> {
     }
 
     invariant every region in known.names[..at] {
-      if is_listed(region, wanted)
+      if mentions(wanted, region)
           and any district in districts { known.puts(district.name, region) } {
         any found in pooled { found.name == region }
       }
     }
 
     invariant every region in pooled {
-      is_listed(region.name, wanted)
+      mentions(wanted, region.name)
         and any district in districts { known.puts(district.name, region.name) }
     }
 
@@ -112,14 +102,14 @@ pub fn pool(known: Regions, wanted: [Text], districts: [Place]) -> List<Place> {
   pooled
 }
 
-// Says that nobody is in two of the regions that are listed.
+// Says that nobody is in two of the wanted regions.
 pub spec fn are_apart(known: Regions, wanted: [Text], districts: [Place]) -> Bool {
   every district in districts {
     every a in known.names {
       every b in known.names {
-        if is_listed(a, wanted)
+        if mentions(wanted, a)
             and known.puts(district.name, a)
-            and is_listed(b, wanted)
+            and mentions(wanted, b)
             and known.puts(district.name, b) {
           same_name(a, b) or district.population.sum(cohort => cohort.people) == 0
         }
@@ -137,11 +127,11 @@ SharedDistrict is Shown {
   }
 }
 
-// Fails if anybody is in two of the regions that `pool` returns.
+// Fails if anybody is in two of the wanted regions.
 pub fn check_apart(known: Regions, wanted: [Text], districts: [Place]) {
   claim succeeds == are_apart(known, wanted, districts)
 
-  listed = which_listed(known, wanted)
+  listed = which_wanted(known, wanted)
   for done, district in districts {
     invariant are_apart(known, wanted, districts[..done])
 
@@ -156,11 +146,11 @@ pub fn check_apart(known: Regions, wanted: [Text], districts: [Place]) {
   }
 }
 
-// Returns whether each region is listed, by its position.
-fn which_listed(known: Regions, wanted: [Text]) -> List<Bool> {
+// Returns whether each region is wanted, by its position.
+fn which_wanted(known: Regions, wanted: [Text]) -> List<Bool> {
   claim result.size == known.names.size
-  claim every at, name in known.names { result[at] == is_listed(name, wanted) }
+  claim every at, name in known.names { result[at] == mentions(wanted, name) }
 
   keys = Set.of(wanted.map(name => name_key(name)))
-  known.names.map(name => wanted.is_empty() or keys.has(name_key(name)))
+  known.names.map(name => keys.has(name_key(name)))
 }

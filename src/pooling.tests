@@ -16,11 +16,12 @@ fn shared_district(district: Str, first: Str, second: Str) -> CommandResult {
 
 // A region's people
 
-test "the regions that are wanted are pooled in the file's order, or all that have a district" {
+test "the regions that are wanted are pooled in the file's order, if they have a district" {
   in_census = regions.districts(["Port", "Cape"])
   text = "district,region\nNowhere,Far\nCape,South\nPort,North\n"
   known = regions.parse(text, in_census, may_overlap: false)
-  expect pool(known, [], in_census) == regions.districts(["South", "North"])
+  expect pool(known, [], in_census).is_empty()
+  expect pool(known, known.names, in_census) == regions.districts(["South", "North"])
   expect pool(known, ["north", "South", "NORTH"], in_census)
     == regions.districts(["South", "North"])
   expect pool(known, ["north"], in_census) == regions.districts(["North"])

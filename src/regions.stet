@@ -22,6 +22,16 @@ pub spec fn Regions.puts(self, district: Text, region: Text) -> Bool {
   any at, name in @names { same_name(name, region) and @is_in(district, at) }
 }
 
+// Says that the district is in one of these regions.
+pub spec fn Regions.covers(self, district: Text, wanted: [Text]) -> Bool {
+  any region in @names { mentions(wanted, region) and @puts(district, region) }
+}
+
+// Says that each of these districts is in some region.
+pub spec fn Regions.covers_all(self, districts: [Place]) -> Bool {
+  every district in districts { @covers(district.name, @names) }
+}
+
 // Says that the district is in the region at this position.
 pub spec fn Regions.is_in(self, district: Text, at: Int) -> Bool {
   @by_district.get(name_key(district)) is some(homes) and homes.has(at)
@@ -52,11 +62,7 @@ pub data Row { line: Int, district: Text, region: Text }
 // The file has to give a region for each of the census's districts, and may list others too.
 // A district can have several only if regions may overlap.
 pub fn parse(bytes: [u8], districts: [Place], may_overlap: Bool) -> Regions {
-  claim if succeeds {
-    every district in districts {
-      any region in result.names { result.puts(district.name, region) }
-    }
-  }
+  claim if succeeds { result.covers_all(districts) }
 
   rows = parse_rows(bytes) catch sheet.InvalidSheet(invalid) {
     fail InvalidRegions.not_a_sheet(invalid)

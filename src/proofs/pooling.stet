@@ -65,7 +65,7 @@ proof fn one_more_region(
   languages: List<Language>,
 ) {
   require 0 <= at < listed.size, listed.size == regions.names.size
-  require every position, name in regions.names { listed[position] == is_listed(name, wanted) }
+  require every position, name in regions.names { listed[position] == mentions(wanted, name) }
   require are_apart(regions, wanted, districts)
   claim people_before(regions, at + 1, listed, districts, languages)
     == people_before(regions, at, listed, districts, languages)
@@ -155,15 +155,15 @@ proof fn populations_are_members(
 // Picking the listed regions by position is the same as picking them by name.
 proof fn all_listed_cover(regions: Regions, wanted: [Text], listed: [Bool], districts: [Place]) {
   require listed.size == regions.names.size
-  require every at, name in regions.names { listed[at] == is_listed(name, wanted) }
+  require every at, name in regions.names { listed[at] == mentions(wanted, name) }
   claim every languages: List<Language> {
     people_before(regions, regions.names.size, listed, districts, languages)
-      == people_in(districts.filter(district => covers(regions, district.name, wanted)), languages)
+      == people_in(districts.filter(district => regions.covers(district.name, wanted)), languages)
   }
 
   filter_same(
     districts,
-    district => covers(regions, district.name, wanted),
+    district => regions.covers(district.name, wanted),
     district => is_in_first(regions, regions.names.size, listed, district),
   )
 }
