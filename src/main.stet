@@ -1,14 +1,13 @@
 import cli
 import io
 import system
-import ./census
-import ./missing { MissingDistrict, missing_districts }
-import ./naming { mentions }
-import ./place { Place, are_different, people_in }
-import ./pooling
+import ./census { Census }
+import ./missing { missing_districts }
+import ./place { people_in }
 import ./population { Language }
-import ./regions
-import ./report { Level }
+import ./regions { Regions }
+import ./report
+import ./selection { Selection }
 import ./talk { Question }
 
 // Works out the exact chance that randomly chosen residents can all talk together.
@@ -47,14 +46,10 @@ fn Command.census(self) -> cli.FileOrDash {
   }
 }
 
-fn Command.level(self) -> Level {
+fn Command.is_by_region(self) -> Bool {
   match self {
-    :compare(_, _, listing) | :between(_, _, listing) => if listing.by_region {
-      :region
-    } else {
-      :district
-    }
-    :chance(_, _) | :reach(_) => :district
+    :compare(_, _, listing) | :between(_, _, listing) => listing.by_region
+    :chance(_, _) | :reach(_) => false
   }
 }
 
@@ -62,7 +57,7 @@ fn Command.level(self) -> Level {
 fn Options.conflict(self) -> LogLine? {
   if @overlap and @regions_file is none { return "--overlap needs --regions" }
 
-  is_by_region = @command.level() == :region
+  is_by_region = @command.is_by_region()
   if is_by_region and not @districts.is_empty() {
     return "--by-region can't be used with -d (--district), which may pick just part of a region"
   }
@@ -81,84 +76,55 @@ fn Options.conflict(self) -> LogLine? {
 
 fn read_file(file: cli.FileOrDash) -> List<u8> { io.reader_or_stdin(file.path()).read_all() }
 
-// The districts that the options select, and with --by-region, the regions to list in their place.
-// `missing` has the districts to warn of.
-data Selection {
-  districts: List<Place>,
-  regions: List<Place> = [],
-  missing: List<MissingDistrict> = [],
+fn read_regions(whole: Census, options: Options) -> Regions? {
+  file = try options.regions_file
+  regions.parse(read_file(file), whole.districts, options.overlap)
 }
 
-fn select(whole: census.Census, options: Options) -> Selection {
-  claim if succeeds {
-    are_different(result.districts) and are_different(result.regions)
-  }
+fn select(whole: Census, regions_given: Regions?, options: Options) -> Selection {
+  proved require if regions_given is some(known) { known.covers_all(whole.districts) }
 
-  // The regions that `between` lists have each of the selected people just once.
-  claim if succeeds
-      and options.command is :between(_, _, listing)
-      and listing.by_region
-      and options.conflict() is none {
+  // The places that `between` lists have each of the selected people just once.
+  claim if succeeds and options.command is :between(_, _, _) {
     every languages: List<Language> {
-      people_in(result.regions, languages) == people_in(result.districts, languages)
+      people_in(result.places(), languages) == people_in(result.districts, languages)
     }
   }
 
-  file = options.regions_file else return Selection { districts: whole.select(options.districts) }
-  known = regions.parse(read_file(file), whole.districts, options.overlap)
-  names = options.districts + known.district_names(options.regions, whole.districts)
-  districts = whole.select(names)
-  if options.command.level() == :district {
-    return Selection { districts, missing: to_warn_of(known, options.regions, whole, options) }
+  known = regions_given else return selection.by_district(whole, options.districts)
+  if options.command.is_by_region() {
+    // Someone in two regions would be paired with themselves across the line between them.
+    must_be_apart = options.command is :between(_, _, _)
+    return selection.by_region(whole, known, options.regions, must_be_apart)
   }
 
-  wanted = if options.regions.is_empty() { known.names } else { options.regions }
-
-  // Someone in two regions would be paired with themselves across the line between them.
-  if options.command is :between(_, _, _) { pooling.check_apart(known, wanted, whole.districts) }
-
-  // Without -d, the districts selected are just those of the regions listed.
-  prove if options.districts.is_empty() { names.is_empty() == options.regions.is_empty() }
-  prove if options.districts.is_empty() {
-    districts == whole.districts.filter(district => known.covers(district.name, wanted))
-  } by {
-    filter_same(
-      whole.districts,
-      district => names.is_empty() or mentions(names, district.name),
-      district => known.covers(district.name, wanted),
-    )
-  }
-
-  listed = pooling.pool(known, wanted, whole.districts)
-  missing = to_warn_of(known, listed.map(region => region.name), whole, options)
-  Selection { districts, regions: listed, missing }
+  in_regions = selection.district_names(known, options.regions, whole.districts)
+  selection.by_district(whole, options.districts + in_regions)
 }
 
-// A mistyped district is refused without --overlap, since the real one is then in no region.
-fn to_warn_of(
-  known: regions.Regions,
-  used: [Text],
-  whole: census.Census,
-  options: Options,
-) -> List<MissingDistrict> {
-  if options.overlap { missing_districts(known, used, whole.districts) } else { [] }
+// Warns of each district that the census lacks, in a region that's listed or else that -r names.
+fn warn_of_missing(whole: Census, known: Regions, selected: Selection, options: Options) {
+  used = selected.regions?.map(region => region.name) else options.regions
+  for district in missing_districts(known, used, whole.districts) {
+    Log.line("shared-language: warning: {system.unquoted_line("{district}")}")
+  }
 }
 
 fn run(options: Options) -> Text {
   whole = census.parse(read_file(options.command.census()))
-  selected = select(whole, options)
-  level = options.command.level()
-  places = if level == :region { selected.regions } else { selected.districts }
+  regions_given = read_regions(whole, options)
+  selected = select(whole, regions_given, options)
   output = match options.command {
-    :chance(_, question) => report.chances(selected.districts, question)
-    :compare(_, question, _) => report.comparison(places, selected.districts, question, level)
-    :between(_, question, _) => report.crossings(places, question, level)
-    :reach(_) => report.best_languages(selected.districts, whole.languages)
+    :chance(_, question) => report.chances(selected, question)
+    :compare(_, question, _) => report.comparison(selected, question)
+    :between(_, question, _) => report.crossings(selected, question)
+    :reach(_) => report.best_languages(selected, whole.languages)
   }
 
-  // Nothing can refuse the run now, and a reader that stops early can't cut these off.
-  for missing in selected.missing {
-    Log.line("shared-language: warning: {system.unquoted_line("{missing}")}")
+  // Nothing can refuse the run now, and a reader that stops early can't cut the warnings off.
+  // Without --overlap, a mistyped district is refused, since the real one is then in no region.
+  if options.overlap and regions_given is some(known) {
+    warn_of_missing(whole, known, selected, options)
   }
 
   output

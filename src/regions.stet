@@ -169,60 +169,6 @@ pub fn Regions.homes(self, district: Text) -> List<Size> {
   homes.keys()
 }
 
-pub data UnknownRegion { name: Text }
-
-UnknownRegion is Shown {
-  fn text(self) -> Text {
-    "there's no region called \"{@name}\" among the census's districts"
-  }
-}
-
-// Returns the names of the districts that are in these regions. A region that has none of them is
-// unknown, since naming no districts would select them all.
-pub fn Regions.district_names(self, wanted: [Text], districts: [Place]) -> List<Text> {
-  claim succeeds == every region in wanted {
-    any district in districts { @puts(district.name, region) }
-  }
-
-  claim if succeeds {
-    every district in districts {
-      result.has(district.name) == any region in wanted { @puts(district.name, region) }
-    }
-  }
-
-  claim if succeeds {
-    every name in result {
-      any district in districts { district.name == name }
-    }
-  }
-
-  if wanted.is_empty() { return [] }
-
-  keys = @names.map(name => name_key(name))
-  members = @members(districts)
-  var found = List<Text>()
-  for given, name in wanted {
-    invariant every region in wanted[..given] {
-      any district in districts { @puts(district.name, region) }
-    }
-
-    invariant every district in districts {
-      found.has(district.name) == any region in wanted[..given] { @puts(district.name, region) }
-    }
-
-    invariant every seen in found {
-      any district in districts { district.name == seen }
-    }
-
-    at = keys.find(name_key(name)) else fail UnknownRegion { name }
-    prove every district in districts { @puts(district.name, name) == @is_in(district.name, at) }
-    if members[at].is_empty() { fail UnknownRegion { name } }
-    found.append(members[at].map(member => districts[member].name))
-  }
-
-  found
-}
-
 // The positions of those of the first `count` districts that are in the region at `at`.
 pub spec fn positions_in(regions: Regions, at: Int, districts: [Place], count: Int) -> [Int] {
   claim every member in result {

@@ -1,6 +1,7 @@
 import server/scenarios { run_command }
 import ./commands { refused, with_files }
 import ./samples { coast_and_hills, three_regions, valley, with_metro }
+import ./selection { district_names }
 
 const header = "district,region\n"
 
@@ -23,8 +24,8 @@ test "a spreadsheet's export is read by its headings, and names match as in a ce
     may_overlap: false,
   )
   expect regions.names == ["Léman", "Hills"]
-  expect regions.district_names(["léman"], known) == ["Genève", "Cape"]
-  expect regions.district_names(["Hills"], known) == ["Ridge"]
+  expect district_names(regions, ["léman"], known) == ["Genève", "Cape"]
+  expect district_names(regions, ["Hills"], known) == ["Ridge"]
 }
 
 test "characters that can't be seen don't make another district or region" {
@@ -32,7 +33,7 @@ test "characters that can't be seen don't make another district or region" {
   known = districts(["Port", "Cape"])
   regions = parse(header + "Po{mark}rt,Coast{mark}\nCape,Coast\n", known, may_overlap: false)
   expect regions.names == ["Coast{mark}"]
-  expect regions.district_names(["{mark}Coast"], known) == ["Port", "Cape"]
+  expect district_names(regions, ["{mark}Coast"], known) == ["Port", "Cape"]
   expect refusal(header + "Port,{mark}\n") == "regions file, line 2: the region is blank"
 }
 
@@ -88,13 +89,6 @@ test "each of the census's districts needs a region" {
   expect refusal(header) == "the regions file gives no region for the district \"Port\""
   expect refusal(header + "Port,Cape\n")
     == "the regions file gives no region for the district \"Cape\""
-}
-
-test "a region with none of the census's districts is unknown, and so is a district's name" {
-  known = districts(["Port"])
-  regions = parse(header + "Nowhere,Far\nPort,Coast\n", known, may_overlap: false)
-  name = each("Far", "Port", "")
-  expect regions.district_names(["Coast", name], known) fails UnknownRegion { .. }
 }
 
 test "a mistake in the regions is refused, whatever is selected" with scenarios {

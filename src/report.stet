@@ -4,9 +4,10 @@ import printf
 import unicode
 import ./between
 import ./chance { Chance }
-import ./place { Place, are_different, combined }
+import ./place { combined }
 import ./population { Cohort, headcount }
 import ./reach { best_set, max_set_size, people_reached }
+import ./selection { Selection }
 import ./talk { Chances, Question, Tally }
 
 pub data TooFewPeople { people: Int, needed: Int }
@@ -15,10 +16,8 @@ TooFewPeople is Shown {
   fn text(self) -> Text { "can't choose {@needed} from {people_text(@people)}" }
 }
 
-pub fn chances(districts: [Place], question: Question) -> Text {
-  proved require are_different(districts)
-
-  everyone = combined(districts)
+pub fn chances(selected: Selection, question: Question) -> Text {
+  everyone = combined(selected.districts)
   people = headcount(everyone)
   Chances { direct, interpreted, either_way } = talk.chances(everyone, question)
     else fail TooFewPeople { people, needed: question.size }
@@ -30,7 +29,7 @@ pub fn chances(districts: [Place], question: Question) -> Text {
 
   groups = if people == question.size { "group" } else { "groups" }
   title =
-    "{heading(districts, people)}, {count_text(direct.out_of)} possible {groups} of {question.size}"
+    "{heading(selected, people)}, {count_text(direct.out_of)} possible {groups} of {question.size}"
   "{title}\n\n{unicode.format_table(rows, [:left, :right, :right, :left])}"
 }
 
@@ -44,9 +43,15 @@ pub table Level | heading: Str | noun: Str {
   region        | "Region"     | "region"
 }
 
-// What the people of all these places are called.
-fn Level.combined_label(self, places: [Place]) -> Text {
-  if places is [place] { place.name } else { "{places.size} {@noun}s combined" }
+fn level_of(selected: Selection) -> Level {
+  if selected.regions is none { :district } else { :region }
+}
+
+// What all the selected people are called.
+fn combined_label(selected: Selection) -> Text {
+  places = selected.places()
+  if places is [place] { return place.name }
+  "{places.size} {level_of(selected).noun}s combined"
 }
 
 // A line in a comparison. `count` is its number of people or of groups, as it's printed.
@@ -54,14 +59,13 @@ data Standing { name: Text, count: Text, chances: Chances? }
 
 // Lists the places from the likeliest to talk, and then all their people. Those are pooled from the
 // districts that make up the places, so that nobody is there twice.
-pub fn comparison(places: [Place], districts: [Place], question: Question, level: Level) -> Text {
-  proved require are_different(districts)
-
+pub fn comparison(selected: Selection, question: Question) -> Text {
+  places = selected.places()
   var standings = places.map(place => standing(place.name, place.population, question))
   standings.sort_with((a, b) => ranks_above(a, b))
   if places.size > 1 {
-    everyone = combined(districts)
-    label = level.combined_label(places)
+    everyone = combined(selected.districts)
+    label = combined_label(selected)
 
     // If one place has everyone, they've been counted, and doing it again could take minutes.
     people = headcount(everyone).with_commas()
@@ -70,14 +74,14 @@ pub fn comparison(places: [Place], districts: [Place], question: Question, level
     standings.push(Standing { ..same, name: label })
   }
 
-  standings_table([level.heading, "People"], standings, question)
+  standings_table([level_of(selected).heading, "People"], standings, question)
 }
 
 // Lists every two places from the likeliest to talk across their line, and then the groups of
 // all the places.
-pub fn crossings(places: [Place], question: Question, level: Level) -> Text {
-  proved require are_different(places)
-
+pub fn crossings(selected: Selection, question: Question) -> Text {
+  places = selected.places()
+  level = level_of(selected)
   if places.size < 2 { fail NothingBetween { level } }
 
   found = between.breakdown(places, question)
@@ -90,7 +94,7 @@ pub fn crossings(places: [Place], question: Question, level: Level) -> Text {
   standings.sort_with((a, b) => ranks_above(a, b))
   standings.push(tally_standing("More than one {level.noun}", found.spanning, question))
   standings.push(tally_standing("Just one {level.noun}", found.inside, question))
-  standings.push(tally_standing(level.combined_label(places), found.all, question))
+  standings.push(tally_standing(combined_label(selected), found.all, question))
   standings_table(["Chosen from", "Groups"], standings, question)
 }
 
@@ -150,10 +154,8 @@ fn Standing.row(self, column_count: Size) -> List<Text> {
 
 // Lists the best set of each size, up to three. A size that reaches nobody new is left out, so the
 // last row is the smallest set that reaches the most.
-pub fn best_languages(districts: [Place], names: [Text]) -> Text {
-  proved require are_different(districts)
-
-  everyone = combined(districts)
+pub fn best_languages(selected: Selection, names: [Text]) -> Text {
+  everyone = combined(selected.districts)
   people = headcount(everyone)
   var rows: List<List<Text>> = [["Languages", "Reached", "Share", "Best set"]], most_reached = 0
   for size in 1..=max_set_size {
@@ -168,15 +170,14 @@ pub fn best_languages(districts: [Place], names: [Text]) -> Text {
   }
 
   if most_reached == 0 {
-    return "{heading(districts, people)}\n\nNo language reaches anyone.\n"
+    return "{heading(selected, people)}\n\nNo language reaches anyone.\n"
   }
 
-  "{heading(districts, people)}\n\n{unicode.format_table(rows, [:right, :right, :right, :left])}"
+  "{heading(selected, people)}\n\n{unicode.format_table(rows, [:right, :right, :right, :left])}"
 }
 
-fn heading(districts: [Place], people: Int) -> Text {
-  label = Level.district.combined_label(districts)
-  "{printf.replace_control_chars(label)}: {people_text(people)}"
+fn heading(selected: Selection, people: Int) -> Text {
+  "{printf.replace_control_chars(combined_label(selected))}: {people_text(people)}"
 }
 
 fn people_text(people: Int) -> Text { people.with_noun("person", "people") }

@@ -111,6 +111,13 @@ test "with --overlap, a region has every district that a row puts in it" with sc
   })
 }
 
+test "a region with none of the census's districts is unknown, and so is a district's name" {
+  in_census = regions.districts(["Port"])
+  known = regions.parse("district,region\nNowhere,Far\nPort,Coast\n", in_census, may_overlap: false)
+  name = each("Far", "Port", "")
+  expect district_names(known, ["Coast", name], in_census) fails UnknownRegion { .. }
+}
+
 // The regions that --by-region lists
 
 test "--by-region lists just the regions named, and not others that their districts are in"
