@@ -54,27 +54,31 @@ fn combined_label(selected: Selection) -> Text {
   "{places.size} {level_of(selected).noun}s combined"
 }
 
-// A line in a comparison. `count` is its number of people or of groups, as it's printed.
-data Standing { name: Text, count: Text, chances: Chances? }
+// A row of `compare` or `between`. `count` is the number in its People or Groups column.
+data Standing { name: Text, count: Integer, chances: Chances? }
 
-// Lists the places from the likeliest to talk, and then all their people. Those are pooled from the
-// districts that make up the places, so that nobody is there twice.
+// Lists the places from the likeliest to talk, and then all their people.
 pub fn comparison(selected: Selection, question: Question) -> Text {
-  places = selected.places()
-  var standings = places.map(place => standing(place.name, place.population, question))
+  var standings = selected.places().map(place => standing(place.name, place.population, question))
+  last = combined_standing(selected, standings, question)
   standings.sort_with((a, b) => ranks_above(a, b))
-  if places.size > 1 {
-    everyone = combined(selected.districts)
-    label = combined_label(selected)
+  if standings.size > 1 { standings.push(last) }
+  standings_table([level_of(selected).heading, "People"], standings, question)
+}
 
-    // If one place has everyone, they've been counted, and doing it again could take minutes.
-    people = headcount(everyone).with_commas()
-    same =
-      standings.first_where(each => each.count == people) else standing(label, everyone, question)
-    standings.push(Standing { ..same, name: label })
+// Returns the standing of all the selected people, given each place's own, in the places' order.
+fn combined_standing(selected: Selection, own: [Standing], question: Question) -> Standing {
+  name = combined_label(selected)
+  everyone = combined(selected.districts)  // Regions could have somebody twice.
+  people = headcount(everyone)
+
+  // A place is made of selected districts, each taken once, so if it has as many people as they do,
+  // it has the same people. They've been counted, and doing it again could take minutes.
+  if selected.places().find_where(place => headcount(place.population) == people) is some(at) {
+    return Standing { ..own[at], name }
   }
 
-  standings_table([level_of(selected).heading, "People"], standings, question)
+  standing(name, everyone, question)
 }
 
 // Lists every two places from the likeliest to talk across their line, and then the groups of
@@ -122,7 +126,7 @@ fn standings_table(take header: List<Text>, standings: [Standing], question: Que
 fn standing(name: Str, population: [Cohort], question: Question) -> Standing {
   Standing {
     name,
-    count: headcount(population).with_commas(),
+    count: Integer.from_int(headcount(population)),
     chances: talk.chances(population, question),
   }
 }
@@ -130,7 +134,7 @@ fn standing(name: Str, population: [Cohort], question: Question) -> Standing {
 fn tally_standing(name: Str, tally: Tally, question: Question) -> Standing {
   proved require tally.is_possible()
 
-  Standing { name, count: count_text(tally.groups), chances: tally.chances(question) }
+  Standing { name, count: tally.groups, chances: tally.chances(question) }
 }
 
 // A line with no groups goes below all the others.
@@ -142,7 +146,7 @@ fn ranks_above(a: Standing, b: Standing) -> Bool {
 }
 
 fn Standing.row(self, column_count: Size) -> List<Text> {
-  var cells: List<Text> = [@name, @count]
+  var cells: List<Text> = [@name, count_text(@count)]
   if @chances is some(found) {
     cells.push(found.direct.percent())
     if found.either_way is some(talking) { cells.push(talking.percent()) }
