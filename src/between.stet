@@ -34,30 +34,7 @@ pub fn breakdown(places: [Place], question: Question) -> Breakdown {
   pairs = every_pair(places, own, question)
   inside = total_inside(places, own, question)
   everyone = combined(places)
-
-  // If two places have everyone, they've been counted, and doing it again could take minutes.
-  people = places.map(place => headcount(place.population))
-  total = headcount(everyone)
-  all = if pairs.first_where(two => people[two.first] + people[two.second] == total) is some(pair) {
-    in_either = own[pair.first].plus(own[pair.second])
-    in_both = pair.tally.plus(in_either)
-    proof two_have_everyone(everyone, places, pair.first, pair.second)
-    proof two_tallies_split(
-      everyone,
-      places[pair.first],
-      places[pair.second],
-      question,
-      own[pair.first],
-      own[pair.second],
-      in_either,
-      in_both,
-      pair.tally,
-    )
-    in_both
-  } else {
-    tally(everyone, question)
-  }
-
+  all = whole_tally(everyone, places, own, pairs, question)
   spanning = all.minus(inside)
   proof tallies_split(everyone, places, question, all, spanning, inside)
   Breakdown { pairs, spanning, inside, all }
@@ -117,6 +94,36 @@ fn total_inside(places: [Place], own: [Tally], question: Question) -> Tally {
   }
 
   total
+}
+
+// Counts all the groups of `everyone`, who are the places' pooled people.
+fn whole_tally(
+  everyone: [Cohort],
+  places: [Place],
+  own: [Tally],
+  pairs: [Pair],
+  question: Question,
+) -> Tally {
+  proved require is_pool_of(everyone, places), are_own(own, places, question)
+  proved require every pair in pairs { is_right(pair, places, question) }
+  claim result.counts(pooled_groups(everyone, question.size), question)
+
+  pair = pair_with_everyone(places, pairs) else return tally(everyone, question)
+
+  // These people have been counted, and doing it again could take minutes.
+  inside = own[pair.first].plus(own[pair.second])
+  all = pair.tally.plus(inside)
+  proof pair_has_every_group(everyone, places, own, pair, question, inside, all)
+  all
+}
+
+// Two of the places that have as many people as all of them do leave nobody for the others.
+fn pair_with_everyone(places: [Place], pairs: [Pair]) -> read Pair? {
+  claim if result is some(pair) { pairs.has(pair) and has_everyone(pair, places) }
+
+  people = places.map(place => headcount(place.population))
+  total = people.sum()
+  pairs.first_where(pair => people[pair.first] + people[pair.second] == total)
 }
 
 fn every_pair(places: [Place], own: [Tally], question: Question) -> List<Pair> {

@@ -403,20 +403,49 @@ proof fn at_least_two(places: [Place], first: Int, second: Int, languages: List<
   }
 }
 
-proof fn two_have_everyone(pool: [Cohort], places: [Place], first: Int, second: Int) {
-  require 0 <= first < second < places.size, is_pool_of(pool, places)
-  require places.sum(place => place.population.sum(cohort => cohort.people))
-    == places[first].population.sum(cohort => cohort.people)
-      + places[second].population.sum(cohort => cohort.people)
-  claim is_pool_of(pool, [places[first], places[second]])
+// The pair's two places have as many people as all the places do.
+spec fn has_everyone(pair: Pair, places: [Place]) -> Bool {
+  places.get(pair.first) is some(a)
+    and places.get(pair.second) is some(b)
+    and places.sum(place => place.population.sum(cohort => cohort.people))
+      == a.population.sum(cohort => cohort.people) + b.population.sum(cohort => cohort.people)
+}
 
+// Such a pair has the same people as the pool, and so the same groups.
+proof fn pair_has_every_group(
+  pool: [Cohort],
+  places: [Place],
+  own: [Tally],
+  pair: Pair,
+  question: Question,
+  inside: Tally,
+  all: Tally,
+) {
+  require is_pool_of(pool, places), are_own(own, places, question)
+  require is_right(pair, places, question), has_everyone(pair, places)
+  require is_sum(inside, own[pair.first], own[pair.second]), is_sum(all, pair.tally, inside)
+  claim all.counts(pooled_groups(pool, question.size), question)
+
+  a = places[pair.first]
+  b = places[pair.second]
   prove every languages: List<Language> {
     people_with(pool, languages)
-      == people_with(places[first].population, languages)
-        + people_with(places[second].population, languages)
+      == people_with(a.population, languages) + people_with(b.population, languages)
   } by {
-    at_least_two(places, first, second, languages)
+    at_least_two(places, pair.first, pair.second, languages)
   }
+
+  two_tallies_split(
+    pool,
+    a,
+    b,
+    question,
+    own[pair.first],
+    own[pair.second],
+    inside,
+    all,
+    pair.tally,
+  )
 }
 
 // Taking groups away never leaves a chance below 0 or above 1.
