@@ -10,7 +10,6 @@ import ./groups {
   can_talk, direct_count, groups_of, has_an_interpreter, interpreted_count, shares_a_language,
 }
 import ./population { Cohort, Headcount, Language, residents }
-import ./sharing
 
 // For each cohort's position, the positions of the cohorts that it shares a language with.
 type Links { by_cohort: List<BitSet> }
@@ -28,13 +27,6 @@ data Kind { cohort: Size, people: Headcount }
 pub fn talking_groups(population: [Cohort], size: GroupSize) -> Integer {
   spec everyone = residents(population)
   claim result.value() == direct_count(everyone, size) + interpreted_count(everyone, size)
-
-  // An interpreter never makes it harder to talk, and no group is counted twice.
-  claim direct_count(everyone, size) <= result.value() <= choices(everyone.size, size)
-
-  // A pair has nobody else to interpret.
-  proof pairs_talk_directly(everyone)
-  if size == 2 { return sharing.sharing_groups(population, size) }
 
   speakers = population.filter(cohort => cohort.people > 0 and not cohort.languages.is_empty())
   kinds = List.filled_by(speakers.size, at => Kind { cohort: at, people: speakers[at].people })

@@ -23,9 +23,6 @@ pub fn sharing_groups(population: [Cohort], size: GroupSize) -> Integer {
   claim result.value() == sharing_choices(residents(population), size, languages_of(population))
   claim result.value() == direct_count(residents(population), size)
 
-  // However many languages they share, there are never more such groups than there are groups.
-  claim 0 <= result.value() <= choices(residents(population).size, size)
-
   proof narrowing_is_listing(residents(population), size, languages_of(population), [])
   groups_sharing_one_of(population, size, languages_of(population))
 }

@@ -5,9 +5,10 @@ import ./bridging { talking_groups }
 import ./chance { Chance }
 import ./counting { GroupSize, all_groups, choices }
 import ./groups {
-  Group, direct_count, has_an_interpreter, interpreted_count, pooled_groups, shares_a_language,
+  Group, can_talk, direct_count, groups_of, has_an_interpreter, interpreted_count, pooled_groups,
+  shares_a_language,
 }
-import ./population { Cohort, headcount, residents }
+import ./population { Cohort, Language, headcount, residents }
 import ./sharing { sharing_groups }
 
 pub data Question {
@@ -84,7 +85,7 @@ pub fn tally(population: [Cohort], question: Question) -> Tally {
   direct = sharing_groups(population, size)
 
   // A pair has nobody else to interpret, and `talking_groups` would only count the same again.
-  proof bridging.pairs_talk_directly(residents(population))
+  proof pairs_talk_directly(residents(population))
   interpreted = if direct_only or size == 2 {
     Integer.from_int(0)
   } else {
@@ -92,6 +93,16 @@ pub fn tally(population: [Cohort], question: Question) -> Tally {
   }
 
   Tally { groups: all_groups(people, size), direct, interpreted }
+}
+
+proof fn pairs_talk_directly(people: [List<Language>]) {
+  claim interpreted_count(people, 2) == 0
+
+  prove every pair in groups_of(people, 2, []) {
+    if has_an_interpreter(pair) { shares_a_language(pair) }
+  } by {
+    prove can_talk(pair[0], pair[1])
+  }
 }
 
 // Returns none if there are no groups.

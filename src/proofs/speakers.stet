@@ -31,16 +31,6 @@ proof fn hubs_are_either_way(people: [List<Language>], size: Int) {
   }
 }
 
-pub proof fn pairs_talk_directly(people: [List<Language>]) {
-  claim interpreted_count(people, 2) == 0
-
-  prove every pair in groups_of(people, 2, []) {
-    if has_an_interpreter(pair) { shares_a_language(pair) }
-  } by {
-    prove can_talk(pair[0], pair[1])
-  }
-}
-
 // No group that has someone who speaks no language can talk.
 proof fn leave_out_the_silent(people: [List<Language>], seats: Int, seated: [List<Language>]) {
   claim speaking_hub_count(people, seats, seated)
