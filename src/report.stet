@@ -60,9 +60,9 @@ data Standing { name: Text, count: Integer, chances: Chances? }
 // Lists the places from the likeliest to talk, and then all their people.
 pub fn comparison(selected: Selection, question: Question) -> Text {
   var standings = selected.places().map(place => standing(place.name, place.population, question))
-  last = combined_standing(selected, standings, question)
+  last = if standings.size > 1 { combined_standing(selected, standings, question) } else { none }
   standings.sort_with((a, b) => ranks_above(a, b))
-  if standings.size > 1 { standings.push(last) }
+  if last is some(everyone) { standings.push(everyone) }
   standings_table([level_of(selected).heading, "People"], standings, question)
 }
 
