@@ -24,6 +24,11 @@ pub fn by_district(whole: Census, named: [Text]) -> Selection {
 // Selects the regions that are named, or if none is, all that have a district in the census.
 pub fn by_region(whole: Census, known: Regions, named: [Text], must_be_apart: Bool) -> Selection {
   proved require known.covers_all(whole.districts)
+  claim succeeds
+    == (are_known(named, known, whole.districts)
+      and (not must_be_apart
+        or pooling.are_apart(known, named_or_all(known, named), whole.districts)))
+
   claim if succeeds {
     result.regions is some(listed) and lists_just(listed, named, known, whole.districts)
   }
@@ -82,12 +87,17 @@ UnknownRegion is Shown {
   }
 }
 
+// Says that each of the wanted regions has one of the districts.
+spec fn are_known(wanted: [Text], known: Regions, districts: [Place]) -> Bool {
+  every region in wanted {
+    any district in districts { known.puts(district.name, region) }
+  }
+}
+
 // Returns the names of the districts that are in these regions. A region that has none of them is
 // unknown, since naming no districts would select them all.
 pub fn district_names(known: Regions, wanted: [Text], districts: [Place]) -> List<Text> {
-  claim succeeds == every region in wanted {
-    any district in districts { known.puts(district.name, region) }
-  }
+  claim succeeds == are_known(wanted, known, districts)
 
   claim if succeeds {
     every district in districts {
