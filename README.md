@@ -5,51 +5,14 @@ residents can all talk together, directly or through one interpreter. It also co
 regions, shows how well people can talk across their lines, and picks the set of up to three
 languages that reaches the most people.
 
-Build it with `stet build -o tmp/shared-language`, and put that file on your PATH.
+## A first run
+Build the command from the top of this checkout.
 
-## The census
-It's a CSV file in UTF-8, or `-` for standard input. Each row gives the number of people in a
-district who speak **exactly** that combination, so each person is in one row. Leave out any totals.
+    stet build -o tmp/shared-language
 
-    district,languages,people
-    Lakeside,French,5200
-    Lakeside,French+German,2100
-    Southgate,,100
+Then ask how likely it is that three people from the sample census can all talk.
 
-Join languages with `+` or `;`. An empty cell is for people who speak none, such as infants.
-Any name that isn't refused below is taken for one language, so spell each language just one way.
-Case, extra spaces and invisible characters, such as DEL, don't matter, but accents and
-punctuation do.
-
-### Slips that are refused
-These would give a believable, wrong answer, so every command refuses the census, and gives the line
-and the name. The whole file is checked, even rows of 0 people and districts that `-d` leaves out,
-but other columns are ignored.
-- **A total.** The name of a district or a language has the word `total`, `totals` or `subtotal`,
-  with no letter directly before or after it. `Grand Total` and `Total:` are refused, and `Totalán`
-  isn't. Leave the row out.
-- **Not a language.** A language's whole name is `None`, `Not stated`, `Unknown`, `Other`, `N/A` or
-  `NA`. Use an empty cell for people who speak none. A longer name, such as `Na (Mosuo)`, is
-  accepted, and a district may have any of these names.
-- **Two languages as one.** A language's name is cut at every `,` and `/`. It's refused if that makes
-  two or more pieces, and each is the name of a language somewhere in the file. So `"French, German"`
-  is refused if the file has both French and German. Join them with `+`. Otherwise it's one language,
-  as `"Arabic, Moroccan"` is in a file with no Moroccan.
-- **A name that's cut.** Once its cell is cut at `+` and `;`, a language's name has different numbers
-  of `(` and `)`, as both halves of `Chinese (Mandarin; other dialects)` do. Write a comma in place of
-  the `;`, and put the cell in quotes. Districts and regions aren't checked.
-
-These are simple rules, and they miss some slips, such as a total called `All` or `Subtotals`, a
-language called `Others` or `N / A`, or `French/German` in a file that has German nowhere else.
-
-## Commands
-Each one uses every district, or just those that you name, as in `-d Lakeside -d Hillside`.
-`--group` sets how many people are chosen, from 2 (the default) to 100.
-
-`chance` pools the districts' people. A group talks *directly* if all its members share a language.
-An *interpreter* is a member who shares some language with each of the others.
-
-    $ shared-language chance examples/valley.csv --group 3
+    $ tmp/shared-language chance examples/valley.csv --group 3
     3 districts combined: 20,000 people, 1,333,133,340,000 possible groups of 3
 
     Can all talk                   Chance           Groups  Exactly
@@ -57,9 +20,37 @@ An *interpreter* is a member who shares some language with each of the others.
     only through an interpreter  12.7806%  170,382,745,000  34076549/266626668
     either way                   35.2710%  470,209,507,300  4702095073/13331333400
 
+A group talks *directly* if all its members share a language. An *interpreter* is a member who shares
+some language with each of the others.
+
+The counting is [proved](#whats-proved) to be exact. Reading the files and printing the answers are
+[only tested](#whats-only-tested).
+
+## The census
+A census is a CSV file in UTF-8, or `-` for standard input. Each row gives the number of people in a
+district who speak **exactly** that combination, so each person is in one row. Leave out any totals.
+Columns may be in any order, and others are ignored.
+
+    district,languages,people
+    Lakeside,French,5200
+    Lakeside,French+German,2100
+    Southgate,,100
+
+Join languages with `+` or `;`. An empty cell is for people who speak none, such as infants.
+
+There's no list of allowed languages, so spell each language just one way. In the name of a language,
+a district or a column, case, extra spaces and invisible characters don't matter, but accents and
+punctuation do. A few [common slips](#slips-that-are-refused) are refused.
+
+## Commands
+Each command uses every district, or just those that you name, as in `-d Lakeside -d Hillside`.
+`--group` (or `-g`) sets how many people are chosen, from 2 (the default) to 100.
+
+`chance` pools the districts' people, as in the first run.
+
 `compare` ranks the districts, and ends with their people pooled.
 
-    $ shared-language compare examples/valley.csv --group 4
+    $ tmp/shared-language compare examples/valley.csv --group 4
     Chance that 4 residents can all talk directly or through an interpreter
 
     District              People  Directly  Either way
@@ -70,7 +61,7 @@ An *interpreter* is a member who shares some language with each of the others.
 
 `between` shows where the language barriers run. It needs two or more districts.
 
-    $ shared-language between examples/valley.csv
+    $ tmp/shared-language between examples/valley.csv
     Chance that 2 residents can all talk directly or through an interpreter
 
     Chosen from                  Groups  Directly  Either way
@@ -89,7 +80,7 @@ no groups has 0 and `n/a`.
 
 `reach` picks the languages. A set reaches everyone who speaks at least one of them.
 
-    $ shared-language reach examples/valley.csv
+    $ tmp/shared-language reach examples/valley.csv
     3 districts combined: 20,000 people
 
     Languages  Reached     Share  Best set
@@ -97,10 +88,11 @@ no groups has 0 and `n/a`.
             2   16,680  83.4000%  French + German
             3   19,280  96.4000%  French + German + Italian
 
-It exits with 1 for a mistake in the census or the regions file, an unknown district or region, too
-few people for `chance`, or too few districts or regions for `between`, or regions there that have
-people in common. It exits with 2 for a wrong option or a file that can't be read, and with 3 if its
-output can't be written.
+### Exit codes
+A command exits with 1 for a mistake in the census or the regions file, an unknown district or region,
+or too few people for `chance`. So does `between` if it has just one district or region, or regions
+that have people in common. A command exits with 2 for a wrong option or a file that can't be read,
+and with 3 if its output can't be written.
 
 ## Regions
 Every command takes `--regions FILE`, a CSV file that says which region each district is in. As in a
@@ -124,7 +116,7 @@ district that's picked twice is used once.
 `--by-region` makes `compare` and `between` pool each region's districts, and list regions in their
 place. It can be used with `-r` but not with `-d`, which could show part of a region under its name.
 
-    $ shared-language compare examples/valley.csv --regions examples/regions.csv --by-region -g 3
+    $ tmp/shared-language compare examples/valley.csv --regions examples/regions.csv --by-region -g 3
     Chance that 3 residents can all talk directly or through an interpreter
 
     Region              People  Directly  Either way
@@ -144,10 +136,10 @@ area that cuts across the official regions, such as a city with its suburbs. The
     Hillside,Metro
 
 Here `-r Metro` is just like `-d Lakeside -d Hillside`. `--by-region` lists the regions that `-r`
-names, or all of them if none is named, each with all its districts. The last row has each person
-once, so it can have fewer people than the rows above add up to.
+names, or all of them if none is named, each with all its districts. The last row's label counts those
+regions, but it has each person once, so it can have fewer people than the rows above add up to.
 
-    $ shared-language compare examples/valley.csv --regions examples/overlap.csv --overlap --by-region
+    $ tmp/shared-language compare examples/valley.csv --regions examples/overlap.csv --overlap --by-region
     Chance that 2 residents can all talk directly or through an interpreter
 
     Region              People  Directly  Either way
@@ -166,6 +158,27 @@ run that's refused warns of nothing. If the last row above were `Hilside,Metro`,
 `between --by-region` is refused if two of the regions that it would list have people in common,
 since there's no line between them to talk across: a group could be both inside one and drawn from
 two. Use `-r` to pick regions that don't overlap, such as `-r Lowlands -r Uplands`.
+
+## Slips that are refused
+These would give a believable, wrong answer, so every command refuses the census, and gives the line
+and the name. The whole file is checked, even rows of 0 people and districts that `-d` leaves out,
+but other columns are ignored.
+- **A total.** The name of a district or a language has the word `total`, `totals` or `subtotal`,
+  with no letter directly before or after it. `Grand Total` and `Total:` are refused, and `Totalán`
+  isn't. Leave the row out.
+- **Not a language.** A language's whole name is `None`, `Not stated`, `Unknown`, `Other`, `N/A` or
+  `NA`. Use an empty cell for people who speak none. A longer name, such as `Na (Mosuo)`, is
+  accepted, and a district may have any of these names.
+- **Two languages as one.** A language's name is cut at every `,` and `/`. It's refused if that makes
+  two or more pieces, and each is the name of a language somewhere in the file. So `"French, German"`
+  is refused if the file has both French and German. Join them with `+`. Otherwise it's one language,
+  as `"Arabic, Moroccan"` is in a file with no Moroccan.
+- **A name that's cut.** Once its cell is cut at `+` and `;`, a language's name has different numbers
+  of `(` and `)`, as both halves of `Chinese (Mandarin; other dialects)` do. Write a comma in place of
+  the `;`, and put the cell in quotes. Districts and regions aren't checked.
+
+These are simple rules, and they miss some slips, such as a total called `All` or `Subtotals`, a
+language called `Others` or `N / A`, or `French/German` in a file that has German nowhere else.
 
 ## Known limits
 - `Spanish; Castilian` is two languages, even in quotes.
@@ -209,75 +222,57 @@ With `--by-region`, it's the number of regions that matters. The last census, as
 0.6 s for groups of 3.
 
 ## What's proved
-Each rule here is proved of one step, for any input to that step. Reading the files, passing your
-options and each step's answer on to the next step, and printing are only tested.
+These are the main promises. Each is proved of the counting, for any people that it's given.
+- **Every chance is exact.** For every group size, the chances of talking directly, only through an
+  interpreter, and either way are what you'd get by listing every group of different people. So a
+  group with two shared languages or two interpreters is counted once, nobody is paired with
+  themselves, and no chance is below 0 or above 1. src/groups.stet has the definitions.
+- **Pooling loses nobody and counts nobody twice.** For each combination of languages, combined
+  districts have just the people that they have between them, and no district is pooled twice. The
+  same goes for a region, whatever other regions its districts are in.
+- **`between` is exact too,** and leaves out no pair. "More than one" and "Just one" add up to the
+  last row, which counts the same groups as `chance` does for those people.
+- **`reach` picks a best set.** No set of the same size, or a smaller one, reaches more people, and
+  the number that it reaches is right.
 
-The census, once its cells have been read:
-- A row is never counted if one of its names is recognized as a total, or as not a language.
-  Recognizing those names is only tested.
-- A row is never counted if one of its languages has different numbers of `(` and `)`.
-- The check for two languages written as one, such as `French/German`, refuses a census if and only
-  if it has such a name, as "Slips that are refused" describes it.
-- Each row's people end up once, in the district and the combination that the row names, whatever the
-  order of the rows, or of the languages in a cell. No district or language is listed twice.
-- No district keeps a combination of 0 people, and nor do districts that are pooled. That this makes
-  such rows cheap is only tested.
-
-Districts and regions:
-- The districts selected are just those named, or all of them if none is. A selection is refused if
-  and only if a name is unknown.
-- No district is pooled twice. Combined districts have, for each combination of languages, just the
-  people that the districts have between them.
-- Each district is in just the regions that the regions file gives it. A file that leaves out a
-  district of the census is refused. So is one that gives a district two regions, unless you use
-  `--overlap`.
-- `-r` names just the districts of its regions. It's refused if and only if one of those regions has
-  no district in the census.
+Smaller rules are proved of the steps before the counting, once the files' cells have been read.
+- Each row's people end up once, in the district and the combination that the row names. No district
+  or language is listed twice, and no combination of 0 people is kept.
+- A row is never counted if a language has unequal brackets, or if a name is recognized as a total or
+  as not a language. The check for two languages written as one finds such a name if and only if the
+  census has one.
+- Each district is in just the regions that the regions file gives it. A file is refused if it leaves
+  out a district of the census, or gives one two regions without `--overlap`.
+- The districts selected are just those named, or all of them if none is, and `-r` names just its
+  regions' districts. A name is refused if and only if it's unknown.
 - `--by-region` lists just the regions named, or if none is, all that have a district in the census.
-  No region is listed twice. Each has, for each combination of languages, just the people of all its
-  districts, whatever other regions those are in.
-- Given the regions that are used, the check behind the warnings finds each district that a row puts
-  in one of them and the census lacks. It finds each once for a region, and finds no other.
-- The check in `between --by-region` refuses the listed regions if and only if two of them have
-  people in common. If it passes, those regions together have each selected person just once.
+  None is listed twice. The check for `between` refuses them if and only if two have people in common,
+  and otherwise they have each selected person just once.
+- Given the regions that are used, the check behind the warnings finds each district that one lists
+  and the census lacks. It finds each once for a region, and finds no other.
 
-The answers:
-- The chances of talking directly, only through an interpreter, and either way are exact, for every
-  group size. Each is what you'd get by listing every group of different people, and counting those
-  that can talk in that way. So a group with two shared languages or two interpreters is counted
-  once, and nobody is paired with themselves. src/groups.stet has the definitions.
-- Every count and chance in `between` is exact in the same sense, and no pair of districts is left
-  out. "More than one" and "Just one" add up to the last row, which counts the same groups as
-  `chance` does for those districts.
-- Every chance and share is from 0 to 1, so "only through an interpreter" is never negative. That's
-  checked at run time too.
-- No set of languages of the same size, or a smaller one, reaches more people than the one chosen,
-  and the number that it reaches is right.
-
-The proofs don't rule out a crash, or a run that takes too long. They rely on Stet's libraries, and
-on `name_key` in src/naming.stet to say when two names are the same.
+Each proof is about one step, and not a whole run. The proofs don't rule out a crash, or a run that
+takes too long. They rely on Stet's libraries, and on `name_key` in src/naming.stet to say when two
+names are the same.
 
 ## What's only tested
-- Reading the CSV, splitting a cell into languages, reading a count, and refusing a bad census. That
-  includes refusing a census or a regions file in which stray quotes hide a row.
-- Refusing a regions file that has bad CSV or a blank name, accepting a good one, and the order and
-  spelling of regions.
-- That `--overlap` changes no answer for a file that's accepted without it, and which district and
-  regions are named when `between` is refused.
-- Which regions are checked for missing districts, that the warnings are printed, and their lines
-  and order.
-- Which names are totals or aren't languages, that a name is cut at just `,` and `/`, the line and
-  the name that a slip is reported with, and that names which are only like a slip are accepted.
-- That names match whatever their case, spacing, invisible characters or way of typing an accent,
-  and which spelling is shown.
-- The number of people that's printed for a district, which `reach` also divides by for its shares.
-- That each command passes your options, districts and regions to the proved steps, and prints their
-  answers under the right labels and names. That includes putting `-r` and `-d` together, and giving
-  the last row of `compare` the selected districts, and not the regions above it.
-- The ranking in `compare` and `between`, that no pair is listed twice, which set `reach` picks in a
-  tie, and which set sizes it lists.
-- Rounding, reducing fractions, messages and exit codes.
+- **Reading the files** is tested. That covers the CSV, the languages and the count in a row, accepting
+  a good file, and refusing a bad one, such as one in which stray quotes hide a row. So is the rule
+  that `--overlap` changes no answer for a file that's accepted without it.
+- **Joining the steps** is tested: that each command passes on your options, puts `-r` and `-d`
+  together, and prints each answer under the right label. So is the last row of `compare`, which
+  pools the selected districts, or copies a row that already has all their people.
+- **The printed figures** are tested for rounding and for reducing fractions. So is the number of
+  people that's printed, which `reach` also divides by for its shares.
+- **Names** are tested for which ones match, which spelling is shown, which are totals or aren't
+  languages, and where a name is cut in looking for two languages.
+- **The order of rows** is tested, and so are listing no pair twice, the set that `reach` picks in a
+  tie, and the set sizes that it lists.
+- **Messages, warnings and exit codes** are tested, with their lines, names and order, and so is the
+  choice of regions to warn about.
 
 Besides examples, the tests draw small censuses and regions with mixed spellings and column orders,
 run each command on them, and compare every printed cell with a model that lists every group.
-Scripts run the built program on a billion people, and on 800,000 rows of 0.
+Scripts run the built program on a billion people, and check that 800,000 rows of 0 are cheap.
+
+To check all of this, run `stet prove --thorough`, and then `stet test --thorough --scripts`.
