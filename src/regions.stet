@@ -1,7 +1,7 @@
 // Reads which regions each district is in, from CSV with the columns district and region.
 import unicode
 import ./naming { has_no_repeats, is_blank, mentions, name_key, same_name }
-import ./place { Place, are_different, people_in }
+import ./place { Place }
 import ./sheet
 
 // `rows` is the file as it was written, since a warning needs a row's line, order and spelling. The
